@@ -21,7 +21,7 @@ pub data Pane { layer: Layer, corners: List<Point> }
 pub data Stack { ring: Ring, layers: List<Layer> }
 
 // All the spots of a ring that have the same shards over them. Its area is a count of spots.
-pub data Patch { ring: Ring, layers: List<Layer>, area: Int }
+pub data Patch { ring: Ring, layers: List<Layer>, area: Size }
 
 pub data Sight { patches: List<Patch>, mirrors: Mirrors, lamp: Lamp }
 
@@ -65,7 +65,7 @@ fn stacks_over(panes: [Pane], spots: [Spot]) -> List<Stack> {
 }
 
 fn gather(stacks: [Stack]) -> List<Patch> {
-  var areas = Map<Stack, Int>()
+  var areas = Map<Stack, Size>()
   for stack in stacks { areas.get_or_insert(stack, 0) += 1 }
   areas.map((stack, area) => Patch { ring: stack.ring, layers: stack.layers, area })
 }
@@ -83,7 +83,9 @@ pub proof fn only_the_wedge_counts(one: [Pane], other: [Pane], mirrors: Mirrors,
     if spot.is_in_wedge(mirrors) { layers_over(one, spot) == layers_over(other, spot) }
   }
 
-  claim look(one, mirrors, lamp) == look(other, mirrors, lamp)
+  claim if look(one, mirrors, lamp) returns seen {
+    if look(other, mirrors, lamp) returns also_seen { seen == also_seen }
+  }
 }
 
 // Taking a shard that's outside the wedge out of the chamber changes nothing.
@@ -99,7 +101,9 @@ pub proof fn hidden_glass_is_ignored(
     if spot.is_in_wedge(mirrors) { not all[hidden].covers(spot) }
   }
 
-  claim look(all, mirrors, lamp) == look(rest, mirrors, lamp)
+  claim if look(all, mirrors, lamp) returns seen {
+    if look(rest, mirrors, lamp) returns also_seen { seen == also_seen }
+  }
 
   prove every spot: Spot {
     if spot.is_in_wedge(mirrors) { layers_over(all, spot) == layers_over(rest, spot) }
@@ -122,8 +126,8 @@ proof fn uncovered_spot_is_unchanged(all: [Pane], removed: Size, rest: [Pane], s
 pub fn Patch.has(self, id: Int) -> Bool { @layers.any(layer => layer.id == id) }
 
 // The area of each tint that shows, apart from the dark between the shards.
-pub fn Sight.areas(self) -> Map<Tint, Int> {
-  var areas = Map<Tint, Int>()
+pub fn Sight.areas(self) -> Map<Tint, Size> {
+  var areas = Map<Tint, Size>()
   for patch in @patches {
     if not patch.layers.is_empty() {
       areas.get_or_insert(tint(patch.layers, @lamp), 0) += patch.area

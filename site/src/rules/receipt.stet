@@ -1,0 +1,138 @@
+// What a viewer pays for a sight, and why.
+import json { Json }
+import ./glass { Color }
+import ./optics { Lamp, Mirrors }
+import ./sight { Sight, Tint }
+
+pub const door_price = 1
+
+// A color earns its appeal in cents when it fills the square of this many spots.
+const full_side = 14
+
+pub type Reason =
+  | door
+  | clear(Color)
+  | overlaps(blends: Int)
+  | mirrors(Mirrors)
+  | lamp(Lamp)
+  | mud(percent: Int)
+  | favorite(Color)
+  | fresh
+  | repeat(times: Int)
+  | refund
+
+pub data Line { reason: Reason, cents: Int }
+
+pub type Receipt { pub readonly lines: List<Line> = [], pub readonly total: Int = 0 }
+  // Each payment equals the sum of the reasons listed beside it.
+  claim @total == @lines.sum(line => line.cents)
+
+pub Reason is Json
+pub Line is Json
+pub Receipt is Json
+
+// A reason that's worth nothing isn't listed.
+fn Receipt.add(edit self, reason: Reason, cents: Int) {
+  claim @total == old @total + cents
+
+  if cents == 0 { return }
+  @lines.push(Line { reason, cents })
+  @total += cents
+}
+
+// `repeats` is how often the crowd has seen this pattern lately.
+pub fn charge(sight: Sight, favorite: Color, repeats: Size) -> Receipt {
+  // The booth never pays anyone to look.
+  claim result.total >= 0
+  claim result.total == payment(appraise(sight, favorite).total, repeats)
+
+  glass = appraise(sight, favorite)
+  worth = glass.total
+  door = Line { reason: :door, cents: door_price }
+  var receipt = Receipt { lines: [door] + glass.lines, total: door_price + worth }
+  if repeats == 0 {
+    receipt.add(:fresh, worth.ceil_div(4))
+  } else if worth > 0 {
+    receipt.add(:repeat(repeats), worth / (repeats + 1) - worth)
+  } else {
+    receipt.add(:refund, -door_price)
+  }
+
+  receipt
+}
+
+// A fresh pattern earns a quarter more than its glass is worth. A repeat earns a half, then a
+// third, and so on.
+spec fn payment(worth: Int, repeats: Int) -> Int {
+  if repeats == 0 { return 1 + worth + (worth + 3) / 4 }
+  if worth == 0 { 0 } else { 1 + worth / (repeats + 1) }
+}
+
+pub proof fn repeats_earn_less(sight: Sight, favorite: Color, repeats: Size, more: Size) {
+  require 0 < repeats <= more
+  claim if charge(sight, favorite, repeats) returns again {
+    if charge(sight, favorite, 0) returns first { again.total < first.total }
+  }
+
+  claim if charge(sight, favorite, repeats) returns again {
+    if charge(sight, favorite, more) returns later { later.total <= again.total }
+  }
+}
+
+// The lines for the glass as this viewer sees it. Each percentage applies to the lines above it.
+fn appraise(sight: Sight, favorite: Color) -> Receipt {
+  claim result.total >= 0
+
+  var receipt = appraise_glass(sight)
+  if sight.areas().has(:clear(favorite)) {
+    receipt.add(:favorite(favorite), receipt.total.ceil_div(4))
+  }
+
+  receipt
+}
+
+// The same, for a viewer who has no favorite.
+pub fn appraise_glass(sight: Sight) -> Receipt {
+  claim result.total >= 0
+
+  areas = sight.areas()
+  var receipt = appraise_colors(areas)
+  extra_sectors = sight.mirrors.sectors - Mirrors.six.sectors
+  receipt.add(:mirrors(sight.mirrors), (receipt.total * extra_sectors).ceil_div(6))
+  receipt.add(:lamp(sight.lamp), (receipt.total * sight.lamp.bonus_percent).ceil_div(100))
+  muddied = mud_percent(areas)
+  receipt.add(:mud(muddied), -(receipt.total * muddied / 100))
+  receipt
+}
+
+fn appraise_colors(areas: Map<Tint, Size>) -> Receipt {
+  claim result.total >= 0
+
+  var receipt = Receipt {}
+  for color in Color.all {
+    invariant receipt.total >= 0
+
+    receipt.add(:clear(color), pay_for(color.appeal, areas.get(:clear(color)) else 0))
+  }
+
+  var blends = 0, blend_pay: Size = 0
+  for tint, area in areas {
+    :blend(colors) = tint else continue
+    blends += 1
+    blend_pay += pay_for(colors.sum(color => color.appeal) * 3 / 4, area)
+  }
+
+  receipt.add(:overlaps(blends), blend_pay)
+  receipt
+}
+
+// Pay grows with the square root of the area, so two colors beat twice as much of one.
+fn pay_for(appeal: Int, area: Size) -> Size { (appeal * area.isqrt()).ceil_div(full_side) }
+
+// How much of the glass in view has turned to mud.
+pub fn mud_percent(areas: Map<Tint, Size>) -> Int {
+  claim 0 <= result <= 100
+
+  mud = areas.get(:mud) else return 0
+  mud * 100 / max(areas.values().sum(), 1)
+}

@@ -1,0 +1,71 @@
+import ./samples { Scattered, gem, scatter, scene_of }
+import ./sight { Layer, Patch }
+
+fn patch(colors: [Color], area: Size) -> Patch {
+  Patch { ring: :middle, layers: colors.map(color => Layer { id: Int(color), color }), area }
+}
+
+fn listed(receipt: Receipt) -> List<(Reason, Int)> {
+  receipt.lines.map(line => (line.reason, line.cents))
+}
+
+// There are 500 spots of glass here, and 100 of them are mud.
+fn busy_sight() -> Sight {
+  Sight {
+    patches: [
+      patch([], 300), patch([:ruby], 196), patch([:cobalt], 49), patch([:green, :cobalt], 144),
+      patch([:green, :rose], 11), patch([:ruby, :cobalt], 100),
+    ],
+    mirrors: :ten,
+    lamp: :oil,
+  }
+}
+
+test "a busy view is charged as it would be by hand" {
+  receipt = charge(busy_sight(), :cobalt, 0)
+  expect listed(receipt) == [
+    (:door, 1),
+    (:clear(:cobalt), 6),      // 11 × 7/14, rounded up
+    (:clear(:ruby), 45),       // 45 × 14/14
+    (:overlaps(2), 10),        // 9 × 12/14 and 6 × 3/14, each rounded up
+    (:mirrors(:ten), 41),      // 4/6 of 61
+    (:lamp(:oil), 21),         // 20% of 102
+    (:mud(20), -24),           // 20% of 123
+    (:favorite(:cobalt), 25),  // A quarter of 99
+    (:fresh, 31),              // A quarter of 124
+  ]
+
+  expect receipt.total == 156
+}
+
+test "a favorite that only shows in a blend earns no tip" {
+  expect charge(busy_sight(), :green, 0).total == 1 + 99 + 25
+}
+
+test "a repeat earns a half, and then a third" {
+  expect listed(charge(busy_sight(), :cobalt, 1)).last() == some((:repeat(1), -62))
+  expect charge(busy_sight(), :cobalt, 2).total == 1 + 41
+}
+
+test "an empty wedge earns the penny, and a second one has to give it back" {
+  empty = scene_of([gem(0, :ruby, 600.0, 300.0)], mirrors: :twelve, lamp: :arc).sight()
+  expect listed(charge(empty, :ruby, 0)) == [(:door, 1)]
+  expect listed(charge(empty, :ruby, 1)) == [(:door, 1), (:refund, -1)]
+}
+
+test "ruby and opal earn nothing where they lie on one another" {
+  heaped = scene_of([gem(0, :ruby, 0.0, 600.0), gem(11, :opal, 0.0, 600.0)])
+  expect charge(heaped.sight(), :ruby, 0).total == 1
+}
+
+test "a shard outside the wedge changes no line" (
+  shards: List<Scattered>,
+  mirrors: Mirrors,
+  lamp: Lamp,
+  color: Color,
+) {
+  pieces = scatter(shards)
+  with_hidden = scene_of([gem(99, color, 500.0, 400.0)] + pieces, mirrors: mirrors, lamp: lamp)
+  without = scene_of(pieces, mirrors: mirrors, lamp: lamp)
+  expect charge(with_hidden.sight(), color, 0) == charge(without.sight(), color, 0)
+}
