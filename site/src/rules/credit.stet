@@ -1,0 +1,99 @@
+// The record of what each shard has done for the booth.
+import json { Json }
+import ./receipt { appraise_glass }
+import ./sight { Sight, tint }
+
+// A shard is judged on this many of its latest peeps, since the rest of the chamber keeps changing.
+pub const recent_peeps = 30
+
+// One shard's part in one peep. `share` is its part of the payment. `gain` is how much less the
+// glass would have been worth without it, which is negative if it spoiled more than it gave.
+pub data Credit { share: Size, gain: Int, bright_area: Size, mud_area: Size }
+pub Credit is Json
+
+// Divides `takings` among the shards that have these ids, by how brightly each one showed.
+pub fn credit_shards(sight: Sight, ids: [Int], takings: Size) -> List<Credit> {
+  claim result.size == ids.size
+
+  // Glass that isn't seen is credited with nothing.
+  claim every i in 0..ids.size {
+    if not sight.patches.any(patch => patch.has(ids[i])) { result[i].share == 0 }
+  }
+
+  shares = divide(takings, ids.map(id => merit(sight, id)))
+  worth = appraise_glass(sight).total
+  List.filled_by(ids.size, i => Credit {
+    share: shares[i],
+    gain: worth - appraise_glass(sight.without(ids[i])).total,
+    bright_area: area_of(sight, ids[i], is_mud: false),
+    mud_area: area_of(sight, ids[i], is_mud: true),
+  })
+}
+
+fn area_of(sight: Sight, id: Int, is_mud: Bool) -> Size {
+  sight.patches
+    .filter(patch => patch.has(id) and (tint(patch.layers, sight.lamp) == :mud) == is_mud)
+    .sum(patch => patch.area)
+}
+
+// This follows the price of a clear color, which is its appeal times the square root of its area.
+fn merit(sight: Sight, id: Int) -> Size {
+  claim if not sight.patches.any(patch => patch.has(id)) { result == 0 }
+
+  patch = sight.patches.first_where(patch => patch.has(id)) else return 0
+  layer = patch.layers.first_where(layer => layer.id == id) else return 0
+  layer.color.appeal * area_of(sight, id, is_mud: false).isqrt()
+}
+
+// Each share's odd fraction of a cent is carried on to the next, so that none is lost.
+fn divide(cents: Size, weights: [Size]) -> List<Size> {
+  claim result.size == weights.size
+  claim if weights.sum() > 0 { result.sum() == cents }
+  claim every i in 0..weights.size {
+    if weights[i] == 0 { result[i] == 0 }
+  }
+
+  whole = weights.sum()
+  if whole == 0 { return List.filled(weights.size, 0) }
+  var shares = List<Size>(), carry = 0
+  for at, weight in weights {
+    invariant shares.size == at and 0 <= carry < whole
+    invariant shares.sum() * whole + carry == cents * weights[..at].sum()
+    invariant every i in 0..at {
+      if weights[i] == 0 { shares[i] == 0 }
+    }
+
+    due = cents * weight + carry
+    shares.push(due / whole)
+    carry = due % whole
+  }
+
+  shares
+}
+
+pub data Record { earned: Size = 0, recent: List<Credit> = [] }
+pub Record is Json
+
+pub fn Record.add(edit self, credit: Credit) {
+  claim @earned == old @earned + credit.share
+
+  @earned += credit.share
+  if @recent.size >= recent_peeps { @recent.remove_range(0, 1) }
+  @recent.push(credit)
+}
+
+// In how many of its recent peeps the shard was in the wedge.
+pub fn Record.seen_percent(self) -> Int {
+  @recent.count(credit => credit.bright_area + credit.mud_area > 0) * 100 / max(@recent.size, 1)
+}
+
+// How much of it was mud, when it was in the wedge.
+pub fn Record.mud_percent(self) -> Int {
+  mud = @recent.sum(credit => credit.mud_area)
+  mud * 100 / max(mud + @recent.sum(credit => credit.bright_area), 1)
+}
+
+// What it has lately added to a peep, on average, in tenths of a cent.
+pub fn Record.gain_tenths(self) -> Int {
+  @recent.sum(credit => credit.gain) * 10 / max(@recent.size, 1)
+}
