@@ -12,6 +12,7 @@ import ./tumble { Tumble }
 import ./viewer { Viewer }
 
 pub const most_shards = 24
+pub const clockwork_price = 200
 
 pub data Shard { piece: Piece, is_in_chamber: Bool = true, record: Record = Record {} }
 pub Shard is Json
@@ -126,3 +127,101 @@ proof fn records_do_not_show(one: [Shard], other: [Shard]) {
     records_do_not_show(one[..one.size - 1], other[..one.size - 1])
   }
 }
+
+// What there is to spend money on.
+pub type Ware = glass(Glass) | mirrors(Mirrors) | lamp(Lamp) | clockwork
+
+pub fn Ware.price(self) -> Int {
+  match self {
+    :glass(glass) => glass.price()
+    :mirrors(mirrors) => mirrors.price
+    :lamp(lamp) => lamp.price
+    :clockwork => clockwork_price
+  }
+}
+
+// Whether the booth has room for this glass, or hasn't got this fitting or a better one.
+pub fn Booth.has_use_for(self, ware: Ware) -> Bool {
+  match ware {
+    :glass(_) => @shards.size < most_shards
+    :mirrors(mirrors) => not @owned_mirrors.has(mirrors)
+    :lamp(lamp) => lamp.strength > @lamp.strength
+    :clockwork => not @has_clockwork
+  }
+}
+
+pub fn Booth.can_buy(self, ware: Ware) -> Bool { @has_use_for(ware) and ware.price() <= @purse }
+
+pub fn Booth.buy(edit self, ware: Ware) -> ignorable Bool {
+  claim result == (old @has_use_for(ware) and ware.price() <= old @purse)
+  claim if result { @purse == old @purse - ware.price() } else { identical(self, old self) }
+
+  // Whoever pays gets what they paid for.
+  claim if result {
+    match ware {
+      :glass(glass) => @shards.size == old @shards.size + 1 and @shards.last()?.piece.glass == glass
+      :mirrors(mirrors) => @mirrors == mirrors
+      :lamp(lamp) => @lamp == lamp
+      :clockwork => @has_clockwork
+    }
+  }
+
+  if not @can_buy(ware) { return false }
+  @purse -= ware.price()
+  match ware {
+    :glass(glass) => {
+      @shards.push(dropped_in_view(@next_id, glass))
+      @next_id += 1
+    }
+    :mirrors(mirrors) => {
+      @owned_mirrors.push(mirrors)
+      @mirrors = mirrors
+    }
+    :lamp(lamp) => @lamp = lamp
+    :clockwork => @has_clockwork = true
+  }
+
+  true
+}
+
+// A new shard lands in the middle of the wedge, so that its buyer sees it at once.
+fn dropped_in_view(id: Int, glass: Glass) -> Shard {
+  at = Point { x: 30.0, y: 300.0 + F64(id.floor_mod(4)) * 160.0 }
+  Shard { piece: Piece { id, glass, at, angle: F64(id.floor_mod(6)) } }
+}
+
+// Mirrors that have been bought can be swapped for nothing.
+pub fn Booth.fit_mirrors(edit self, mirrors: Mirrors) {
+  if @owned_mirrors.has(mirrors) { @mirrors = mirrors }
+}
+
+pub fn Booth.can_set_aside(self, id: Int) -> Bool {
+  @shards.any(shard => shard.is_in_chamber and shard.piece.id != id)
+}
+
+// Moves a shard from the chamber to the drawer.
+pub fn Booth.set_aside(edit self, id: Int) {
+  at = @position_of(id) else return
+  if @can_set_aside(id) { @shards[at].is_in_chamber = false }
+}
+
+pub fn Booth.put_back(edit self, id: Int) {
+  at = @position_of(id) else return
+  @shards[at].is_in_chamber = true
+}
+
+// Only a shard that's in the drawer can be sold.
+pub fn Booth.sell(edit self, id: Int) {
+  claim @purse + resale_value(@shards) == old @purse + resale_value(old @shards)
+
+  at = @position_of(id) else return
+  if @shards[at].is_in_chamber { return }
+  sold = @shards.remove(at)
+  @purse += sold.piece.glass.resale_price()
+}
+
+spec fn resale_value(shards: [Shard]) -> Int {
+  shards.sum(shard => shard.piece.glass.resale_price())
+}
+
+fn Booth.position_of(self, id: Int) -> Int? { @shards.find_where(shard => shard.piece.id == id) }

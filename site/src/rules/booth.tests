@@ -29,3 +29,70 @@ test "the purse, the shards' records and the album all agree with the receipts" 
   expect booth.album.peeps == peeps.sorted_by(peep => -peep.paid())[..min(peeps.size, 9)]
   expect json.try_decode<Booth>(json.encode(booth)) == booth
 }
+
+const ruby_gem = Glass { color: :ruby, cut: :gem }
+
+fn booth_with(purse: Size) -> Booth { Booth { ..Booth(), purse } }
+
+fn ids_in_chamber(booth: Booth) -> List<Int> { booth.scene().pieces.map(piece => piece.id) }
+
+test "glass can be bought with the last cent, but not without it" {
+  var poor = booth_with(3749), booth = booth_with(3750)
+  expect not poor.buy(:glass(ruby_gem))
+  expect booth.buy(:glass(ruby_gem)) and booth.purse == 0
+  expect ids_in_chamber(booth) == [1, 2, 3, 4]
+}
+
+test "new glass shows at once, between any mirrors" (glass: Glass, mirrors: Mirrors, id: u8) {
+  scene = Scene { pieces: [dropped_in_view(id, glass).piece], mirrors, lamp: :candle }
+  expect scene.sight().areas().has(:clear(glass.color))
+}
+
+test "no fitting is sold twice, and nor is a dimmer lamp" {
+  var booth = booth_with(10_000)
+  expect booth.buy(:mirrors(:ten)) and booth.buy(:lamp(:gas)) and booth.buy(:clockwork)
+  expect not booth.buy(:mirrors(:ten)) and not booth.buy(:clockwork)
+  expect not booth.buy(:lamp(:gas)) and not booth.buy(:lamp(:oil))
+  expect booth.purse == 10_000 - 350 - 700 - 200
+}
+
+test "only mirrors that have been bought can be fitted" {
+  var booth = booth_with(350)
+  booth.buy(:mirrors(:ten))
+  booth.fit_mirrors(:eight)
+  expect booth.mirrors == :ten
+  booth.fit_mirrors(:six)
+  expect booth.mirrors == :six
+}
+
+test "there's room for 24 shards" {
+  var booth = booth_with(1_000_000)
+  for _ in 0..21 { expect booth.buy(:glass(ruby_gem)) }
+  expect not booth.buy(:glass(ruby_gem))
+}
+
+test "a shard in the drawer is left out of the view, and its record stands still" {
+  var booth = Booth()
+  booth.set_aside(2)
+  expect booth.show(turn(1)).scene.pieces.map(piece => piece.id) == [1, 3]
+  expect booth.shards.map(shard => shard.record.recent.size) == [1, 0, 1]
+  booth.put_back(2)
+  expect ids_in_chamber(booth) == [1, 2, 3]
+}
+
+test "the last shard stays in the chamber" {
+  var booth = Booth()
+  for id in 1..=3 { booth.set_aside(id) }
+  expect ids_in_chamber(booth) == [3]
+}
+
+test "a shard is sold only from the drawer, only once, and its number isn't used again" {
+  var booth = Booth()
+  booth.sell(3)
+  expect booth.purse == 0
+  for id in [1, 3] { booth.set_aside(id) }
+  for id in [1, 3, 3] { booth.sell(id) }
+  expect booth.purse == 15 + 9
+  booth.buy(:glass(Glass { color: :aqua, cut: :gem }))
+  expect ids_in_chamber(booth) == [2, 4]
+}
