@@ -10,13 +10,13 @@ pub const wedge_length = 1000
 const spot_spacing = 20
 
 // Angles are in tenths of a degree. `slope` is the tangent of half the angle, times 10,000.
-pub table Mirrors | sectors: Int | angle: Int | slope: Int | price: Int {
-  six             | 6            | 600        | 5773       | 0
-  eight           | 8            | 450        | 4142       | 90
-  ten             | 10           | 360        | 3249       | 350
-  twelve          | 12           | 300        | 2679       | 1100
-  sixteen         | 16           | 225        | 1989       | 3600
-  twenty_four     | 24           | 150        | 1316       | 11_000
+pub table Mirrors | sectors: Int | angle: Int | slope: Int | bonus_percent: Int | price: Int {
+  six             | 6            | 600        | 5773       | 0                  | 0
+  eight           | 8            | 450        | 4142       | 50                 | 100
+  ten             | 10           | 360        | 3249       | 100                | 350
+  twelve          | 12           | 300        | 2679       | 175                | 1500
+  sixteen         | 16           | 225        | 1989       | 300                | 5000
+  twenty_four     | 24           | 150        | 1316       | 600                | 16_000
 }
 
 // The sectors fill the circle exactly. There's an even number of them, since every second one is a
@@ -39,8 +39,8 @@ pub table Lamp | label: Str    | strength: Int | bonus_percent: Int | price: Int
   candle       | "Candle stub" | 5             | 0                  | 0
   oil          | "Oil lamp"    | 6             | 20                 | 140
   gas          | "Gas mantle"  | 7             | 40                 | 700
-  limelight    | "Limelight"   | 8             | 70                 | 2800
-  arc          | "Arc lamp"    | 9             | 100                | 9000
+  limelight    | "Limelight"   | 9             | 70                 | 2800
+  arc          | "Arc lamp"    | 11            | 100                | 9000
 }
 
 pub data Spot { x: Int, y: Int }

@@ -97,8 +97,7 @@ pub fn appraise_glass(sight: Sight) -> Receipt {
 
   areas = sight.areas()
   var receipt = appraise_colors(areas)
-  extra_sectors = sight.mirrors.sectors - Mirrors.six.sectors
-  receipt.add(:mirrors(sight.mirrors), (receipt.total * extra_sectors).ceil_div(6))
+  receipt.add(:mirrors(sight.mirrors), (receipt.total * sight.mirrors.bonus_percent).ceil_div(100))
   receipt.add(:lamp(sight.lamp), (receipt.total * sight.lamp.bonus_percent).ceil_div(100))
   muddied = mud_percent(areas)
   receipt.add(:mud(muddied), -(receipt.total * muddied / 100))

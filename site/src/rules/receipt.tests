@@ -28,23 +28,23 @@ test "a busy view is charged as it would be by hand" {
     (:clear(:cobalt), 6),      // 11 × 7/14, rounded up
     (:clear(:ruby), 45),       // 45 × 14/14
     (:overlaps(2), 10),        // 9 × 12/14 and 6 × 3/14, each rounded up
-    (:mirrors(:ten), 41),      // 4/6 of 61
-    (:lamp(:oil), 21),         // 20% of 102
-    (:mud(20), -24),           // 20% of 123
-    (:favorite(:cobalt), 25),  // A quarter of 99
-    (:fresh, 31),              // A quarter of 124
+    (:mirrors(:ten), 61),      // 100% of 61
+    (:lamp(:oil), 25),         // 20% of 122
+    (:mud(20), -29),           // 20% of 147
+    (:favorite(:cobalt), 30),  // A quarter of 118
+    (:fresh, 37),              // A quarter of 148
   ]
 
-  expect receipt.total == 156
+  expect receipt.total == 186
 }
 
 test "a favorite that only shows in a blend earns no tip" {
-  expect charge(busy_sight(), :green, 0).total == 1 + 99 + 25
+  expect charge(busy_sight(), :green, 0).total == 1 + 118 + 30
 }
 
 test "a repeat earns a half, and then a third" {
-  expect listed(charge(busy_sight(), :cobalt, 1)).last() == some((:repeat(1), -62))
-  expect charge(busy_sight(), :cobalt, 2).total == 1 + 41
+  expect listed(charge(busy_sight(), :cobalt, 1)).last() == some((:repeat(1), -74))
+  expect charge(busy_sight(), :cobalt, 2).total == 1 + 49
 }
 
 test "an empty wedge earns the penny, and a second one has to give it back" {

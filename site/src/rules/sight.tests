@@ -12,7 +12,8 @@ expect tint_of([:green, :amber, :aqua], :candle) == :mud
 expect tint_of([:green, :amber, :aqua], :oil) == :blend([:green, :amber, :aqua])
 expect tint_of([:ruby, :green], :oil) == :mud
 expect tint_of([:ruby, :green], :gas) == :blend([:green, :ruby])
-expect tint_of([:ruby, :ruby], :arc) == :mud
+expect tint_of([:ruby, :ruby], :limelight) == :mud
+expect tint_of([:ruby, :opal, :cobalt], :arc) == :mud
 
 fn area_of(scene: Scene, wanted: Tint) -> Int { scene.sight().areas().get(wanted) else 0 }
 
