@@ -1,0 +1,47 @@
+// The game that's being played: the saved booth, and the tumble that's under way.
+import storage
+import ./rules/booth { Booth }
+import ./rules/sight { Scene }
+import ./rules/tumble { Motion, Tumble }
+
+live saved = storage.slot("booth", Booth())
+pub live booth = @saved.value
+
+// A tumble changes nothing in the booth until it comes to rest. So a reload in mid-turn can't lose
+// a payment or make one twice.
+var tumble: Tumble? = none
+var progress = 0.0
+
+pub live is_turning = @tumble is not none
+
+// The chamber as it looks at this moment.
+pub live scene = in_flight(@booth.scene(), @tumble, @progress)
+
+fn in_flight(resting: Scene, moving: Tumble?, part: F64) -> Scene {
+  under_way = moving else return resting
+  Scene { ..resting, pieces: resting.pieces.map(piece => under_way.in_flight(piece, part)) }
+}
+
+table milliseconds_for(motion: Motion) -> F64 {
+  :turn  => 1500.0
+  :nudge => 700.0
+}
+
+pub action play(motion: Motion) {
+  skip if running
+
+  started = Tumble { motion, seed: Random.below(1_000_000_000) }
+  @tumble = started
+  @progress = 0.0
+  var last_frame = await Window.next_frame()
+  while @progress < 1.0 {
+    now = await Window.next_frame()
+
+    // A hidden tab gets no frames, so a long gap counts as a short one.
+    @progress = min(@progress + min(now - last_frame, 250.0) / milliseconds_for(motion), 1.0)
+    last_frame = now
+  }
+
+  @tumble = none
+  _ = @saved.change(it => it.show(started))
+}

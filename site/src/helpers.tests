@@ -1,0 +1,54 @@
+// Booths for the page tests to start from, and the steps that they share.
+import json
+import test_tabs { BrowserTab, css, open_blank_tab, wait }
+import ./rules/booth { Booth, Shard }
+import ./rules/glass { Color, Cut, Glass, Piece }
+import ./rules/optics { Lamp, Mirrors }
+import ./rules/tumble { Tumble }
+
+// Only the rules can change a purse, so this edits a saved game as a cheat would.
+pub fn booth_with(purse: Int) -> Booth {
+  json.decode<Booth>(json.encode(Booth()).replace(`"purse":0`, "\"purse\":{purse}"))
+}
+
+// A booth that has bought a shard of each of these colors, and shown some peeps.
+pub fn grown_booth(colors: [Color], mirrors: Mirrors, lamp: Lamp, peeps: Int) -> Booth {
+  bought = List.filled_by(colors.size, i => Glass { color: colors[i], cut: Cut.all[i % 4] })
+  var booth = booth_with(bought.sum(glass => glass.price()) + mirrors.price + lamp.price)
+  for glass in bought { booth.buy(:glass(glass)) }
+  booth.buy(:mirrors(mirrors))
+  booth.buy(:lamp(lamp))
+  for seed in 0..peeps { _ = booth.show(Tumble { motion: :turn, seed }) }
+  booth
+}
+
+pub fn open_booth(booth: Booth) -> BrowserTab {
+  tab = open_blank_tab()
+  tab.store(:local, "booth", json.encode(booth))
+  tab.visit("/")
+  tab.set_frame_rate(5)
+  tab
+}
+
+pub fn saved_booth(tab: BrowserTab) -> Booth {
+  json.decode<Booth>(tab.stored(:local, "booth") else panic("nothing has been saved"))
+}
+
+pub fn turn(tab: BrowserTab) {
+  tab.click("Turn")
+  wait(2s)
+}
+
+pub fn purse(tab: BrowserTab) -> Text { tab.texts(css(".purse strong")).join("") }
+
+// A booth whose shards lie exactly here.
+pub fn booth_of(pieces: [Piece], mirrors: Mirrors = :six) -> Booth {
+  json.decode<Booth>(
+    json.fill(
+      `{"shards": ?, "mirrors": ?, "owned_mirrors": [?], "next_id": 100}`,
+      pieces.map(piece => Shard { piece }),
+      mirrors,
+      mirrors,
+    )
+  )
+}

@@ -1,0 +1,41 @@
+.stage { display: grid; justify-items: center; gap: 0.9rem }
+
+.barrel {
+  position: relative;
+  width: min(100%, max(20rem, 100dvh - 15.5rem), 44rem);
+  aspect-ratio: 1;
+  border-radius: 50%;
+  background: var(--brass-ring);
+  box-shadow: 0 0 0 2px #2a1a08, 0 1rem 3rem #000b, 0 0 6rem #ffb44a22;
+}
+
+.lens {
+  position: absolute;
+  inset: 4%;
+  border-radius: 50%;
+  box-shadow: 0 0 0 3px #1c1005, 0 0 0 5px #f7dfa0aa;
+}
+
+/* The tube shades the rim of the picture. */
+.lens::after {
+  content: "";
+  position: absolute;
+  inset: 0;
+  border-radius: 50%;
+  box-shadow: inset 0 0 1.6rem 0.2rem #000a;
+  pointer-events: none;
+}
+
+.controls { position: relative; display: flex; flex-wrap: wrap; justify-content: center; align-items: center; gap: 0.6rem }
+.controls button { min-height: 2.9rem; padding-inline: 1.3rem; border-radius: 2rem; font: 600 1.1rem var(--font-heading) }
+.controls.busy button { filter: saturate(0.7) brightness(0.85) }
+
+.controls .turn {
+  min-width: 10rem;
+  border-color: #ffe9b0;
+  background: linear-gradient(#ffe19a, #d99c33);
+  color: #2a1505;
+  font-size: 1.3rem;
+}
+
+.controls .turn:hover { background: linear-gradient(#ffedbd, #e8ad45) }
