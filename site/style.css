@@ -58,3 +58,23 @@ p, h1, h2, h3, figure { margin: 0 }
 .purse { display: grid; justify-items: end; min-width: 5rem; line-height: 1.1 }
 .purse small { color: var(--faded) }
 .purse strong { color: var(--brass); font: 700 1.8rem/1.1 var(--font-heading); font-variant-numeric: lining-nums tabular-nums }
+
+.booth > main {
+  display: grid;
+  grid-template:
+    "instruments stage counter" auto
+    "takings stage counter" 1fr / 18rem minmax(0, 1fr) 25.5rem;
+  gap: 0.7rem 1.4rem;
+  align-items: start;
+  padding-bottom: 1rem;
+}
+
+.stage { grid-area: stage }
+.takings { grid-area: takings }
+.instruments { grid-area: instruments; display: grid; gap: 0.7rem }
+
+.panel { display: grid; gap: 0.5rem; padding: 0.65rem 0.8rem 0.8rem; border: 1px solid var(--seam); border-radius: var(--radius); background: var(--panel) }
+.panel h2, .panel h3 { display: flex; justify-content: space-between; align-items: baseline; gap: 1rem; color: var(--brass); font-size: 1.05rem }
+.panel :is(h2, h3) small { color: var(--faded); font: 0.78rem var(--font-sans); letter-spacing: 0 }
+
+.swatch { display: inline-block; flex: none; width: 0.8em; height: 0.8em; border-radius: 50%; box-shadow: 0 0 0 1px #0005; vertical-align: -0.05em }

@@ -2,6 +2,8 @@
 import ./game
 import ./money { money }
 import ./views/eyepiece { Eyepiece }
+import ./views/lately { SeenLately }
+import ./views/ticket { Handbill, Ticket }
 
 view Page() {
   <div class="booth dark">
@@ -11,6 +13,12 @@ view Page() {
     </header>
     <main>
       <Eyepiece/>
+      <div class="takings">
+        if game.booth.last_peep is some(peep) { <Ticket peep={peep}/> } else { <Handbill/> }
+      </div>
+      <div class="instruments">
+        <SeenLately memory={game.booth.memory}/>
+      </div>
     </main>
   </div>
 }

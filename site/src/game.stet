@@ -1,5 +1,6 @@
 // The game that's being played: the saved booth, and the tumble that's under way.
 import storage
+import ./rules/album { Peep }
 import ./rules/booth { Booth }
 import ./rules/sight { Scene }
 import ./rules/tumble { Motion, Tumble }
@@ -11,6 +12,9 @@ pub live booth = @saved.value
 // a payment or make one twice.
 var tumble: Tumble? = none
 var progress = 0.0
+
+// The latest peep since the page was opened, which is the only one to make a fuss about.
+pub var latest_here: Peep? = none
 
 pub live is_turning = @tumble is not none
 
@@ -43,5 +47,5 @@ pub action play(motion: Motion) {
   }
 
   @tumble = none
-  _ = @saved.change(it => it.show(started))
+  @latest_here = @saved.change(it => it.show(started))
 }

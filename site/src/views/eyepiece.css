@@ -39,3 +39,28 @@
 }
 
 .controls .turn:hover { background: linear-gradient(#ffedbd, #e8ad45) }
+
+.queue { min-height: 1.5em; color: var(--faded); text-align: center }
+.queue b { color: var(--cream); font-weight: 600 }
+
+/* The payment pops up at the foot of the barrel, and stays until the next one. */
+.coin {
+  position: absolute;
+  left: 50%;
+  bottom: -0.3rem;
+  translate: -50%;
+  padding: 0.1rem 0.9rem;
+  border: 2px solid var(--brass);
+  border-radius: 2rem;
+  background: #2a1505;
+  color: #ffe9b0;
+  font: 700 1.4rem/1.3 var(--font-heading);
+  font-variant-numeric: lining-nums;
+  pointer-events: none;
+}
+
+@media (prefers-reduced-motion: no-preference) {
+  .coin { animation: pop 0.45s cubic-bezier(0.2, 1.6, 0.5, 1) }
+}
+
+@keyframes pop { from { scale: 0.3; opacity: 0 } }

@@ -1,18 +1,32 @@
 // The middle of the page: the view, and the buttons that change it.
 import icons { Icon }
 import ../game
+import ../money { money }
 import ./picture { Picture }
+import ./swatches { Swatch }
 
 pub view Eyepiece() {
+  live viewer = game.booth.next_viewer
+
   <section class="stage" aria-label="The kaleidoscope">
     <div class="barrel">
       <div class="lens">
         <Picture scene={game.scene} size={640} label="The view through the eyepiece"/>
       </div>
+      if game.latest_here is some(peep) {
+        <p class="coin" key={peep.number} aria-hidden="true">"+{money(peep.paid())}"</p>
+      }
     </div>
     <div class="controls" class.busy={game.is_turning}>
       <button class="turn" on.click={game.play(:turn)}><Icon name={icons.rotate_cw}/>"Turn"</button>
       <button on.click={game.play(:nudge)}>"Nudge"</button>
     </div>
+    <p class="queue">
+      "Next in line: " <b>{@viewer.label}</b> ", fond of "
+      <Swatch color={@viewer.favorite}/> " {@viewer.favorite.name}"
+    </p>
+    <p class="sr-only" role="status">
+      if game.latest_here is some(peep) { "{peep.viewer.label} paid {money(peep.paid())}." }
+    </p>
   </section>
 }

@@ -1,0 +1,17 @@
+// The patterns that the crowd still remembers.
+import ../rules/pattern { Memory, memory_span }
+import ./swatches { PatternBadge }
+
+pub view SeenLately(memory: Memory) {
+  <section class="panel lately">
+    <h2>"Seen lately " <small>"Repeats earn less"</small></h2>
+    <ol>
+      for i, pattern in memory.patterns.reversed() key i {
+        <li class.repeated={pattern == memory.patterns.last() and memory.times_seen(pattern) > 1}>
+          <PatternBadge pattern={pattern}/>
+        </li>
+      }
+      for _ in memory.patterns.size..memory_span { <li aria-hidden="true"></li> }
+    </ol>
+  </section>
+}

@@ -1,0 +1,34 @@
+/* The ticket is torn along its top and bottom. */
+.ticket {
+  display: grid;
+  align-content: start;
+  gap: 0.55rem;
+  padding: 1.05rem 1rem;
+  background: linear-gradient(#fbf2dd, #efdfbc);
+  color: #33200f;
+  mask:
+    radial-gradient(circle at 50% 0, transparent 3.5px, #000 4px) top / 12px 51% repeat-x,
+    radial-gradient(circle at 50% 100%, transparent 3.5px, #000 4px) bottom / 12px 51% repeat-x;
+}
+
+header { display: grid; grid-template-columns: 4rem 1fr; gap: 0.7rem; align-items: center; min-height: 4.6rem }
+h2 { font-size: 1.1rem; line-height: 1.2 }
+small { color: #6f5637; font-size: 0.78rem }
+q { display: block; font: italic 0.95rem/1.15 var(--font-heading) }
+
+ul { margin: 0; padding: 0.45rem 0 0; border-top: 1px dashed #a98d60; list-style: none }
+li { display: flex; align-items: center; gap: 0.4rem; margin: 0; font-size: 0.88rem; line-height: 1.5 }
+li b { margin-inline-start: auto; font-weight: 600; font-variant-numeric: tabular-nums }
+li.loss, li.loss small { color: #a01d1d }
+
+.total {
+  display: flex;
+  justify-content: space-between;
+  padding-top: 0.35rem;
+  border-top: 3px double #6f5637;
+  font: 700 1.3rem/1.2 var(--font-heading);
+  font-variant-numeric: lining-nums;
+}
+
+.handbill { padding: 1.4rem 1.2rem; font: 1.05rem/1.35 var(--font-heading) }
+.handbill h2 { color: #a01d1d; font-size: 1.7rem; font-style: italic; text-align: center }

@@ -1,0 +1,59 @@
+import test_tabs { css, role }
+import ../helpers { booth_of, grown_booth, open_booth, purse, turn }
+import ../rules/booth { Booth }
+import ../rules/samples { gem }
+import ../rules/tumble { Tumble }
+
+with test_tabs
+
+// Reads "7¢", "$1.20" or "−3¢".
+fn cents_in(text: Str) -> Int {
+  digits =
+    text.replace("−", "-").replace("¢", "").replace("$", "").replace(".", "").replace(",", "")
+  digits.to_int() else panic("that isn't money")
+}
+
+test "each payment is the sum of the lines on its ticket, and is what the purse gains" {
+  tab = open_booth(grown_booth([:lemon, :rose, :cobalt, :ruby], :ten, :oil, 0))
+  for _ in 0..8 {
+    before = cents_in(purse(tab))
+    turn(tab)
+    paid = tab.texts(css(".ticket li b")).sum(cents_in)
+    expect tab.texts(css(".total strong")).map(cents_in) == [paid]
+    expect tab.texts(css(".coin")) == ["+{money(paid)}"]
+    expect cents_in(purse(tab)) == before + paid
+  }
+}
+
+test "a ticket lists a lone ruby, and the crowd remembers it" {
+  // A gem covers about 186 spots, whose root is 13, so it earns 45 × 13/14.
+  var booth = booth_of([gem(0, :ruby, 0.0, 760.0)])
+  _ = booth.show(Tumble { motion: :nudge, seed: 1 })
+  tab = open_booth(booth)
+  expect tab.texts(css(".ticket li"))
+    == ["A penny a peep 1¢", "Clear ruby 42¢", "Fresh pattern +25% 11¢"]
+  expect tab.texts(css(".total")) == ["Paid 54¢"]
+  expect tab.texts(css(".ticket h2")) == ["A turnip farmer"]
+  expect tab.count(role(:img, "no heart, ruby middle, ruby rim, 6 reflections")) == 1
+  expect tab.count(css(".repeated")) == 0
+}
+
+test "nudging the same pattern again earns half" {
+  var booth = booth_of([gem(0, :ruby, 0.0, 760.0)])
+  for seed in 1..=2 { _ = booth.show(Tumble { motion: :nudge, seed }) }
+  tab = open_booth(booth)
+  expect tab.texts(css(".ticket li"))
+    == ["A penny a peep 1¢", "Clear ruby 42¢", "Seen lately pays 1/2 −21¢"]
+  expect tab.count(css(".repeated")) == 2
+}
+
+test "the viewer who was next in line is the one who pays" {
+  tab = open_booth(Booth())
+  expect tab.is_visible("Step right up!")
+  expect tab.texts(css(".queue")) == ["Next in line: A turnip farmer, fond of green"]
+  for _ in 0..2 {
+    next = tab.texts(css(".queue b"))
+    turn(tab)
+    expect tab.texts(css(".ticket h2")) == next and tab.texts(css(".queue b")) != next
+  }
+}
