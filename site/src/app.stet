@@ -1,6 +1,7 @@
 // A Penny a Peep: run a kaleidoscope booth at the fair.
 import ./game
 import ./money { money }
+import ./views/chamber { Chamber }
 import ./views/eyepiece { Eyepiece }
 import ./views/lately { SeenLately }
 import ./views/ticket { Handbill, Ticket }
@@ -17,6 +18,7 @@ view Page() {
         if game.booth.last_peep is some(peep) { <Ticket peep={peep}/> } else { <Handbill/> }
       </div>
       <div class="instruments">
+        <Chamber/>
         <SeenLately memory={game.booth.memory}/>
       </div>
     </main>

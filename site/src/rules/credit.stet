@@ -17,7 +17,7 @@ pub fn credit_shards(sight: Sight, ids: [Int], takings: Size) -> List<Credit> {
 
   // Glass that isn't seen is credited with nothing.
   claim every i in 0..ids.size {
-    if not sight.patches.any(patch => patch.has(ids[i])) { result[i].share == 0 }
+    if not sight.shows(ids[i]) { result[i].share == 0 }
   }
 
   shares = divide(takings, ids.map(id => merit(sight, id)))
@@ -38,7 +38,7 @@ fn area_of(sight: Sight, id: Int, is_mud: Bool) -> Size {
 
 // This follows the price of a clear color, which is its appeal times the square root of its area.
 fn merit(sight: Sight, id: Int) -> Size {
-  claim if not sight.patches.any(patch => patch.has(id)) { result == 0 }
+  claim if not sight.shows(id) { result == 0 }
 
   patch = sight.patches.first_where(patch => patch.has(id)) else return 0
   layer = patch.layers.first_where(layer => layer.id == id) else return 0

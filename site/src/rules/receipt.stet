@@ -95,11 +95,10 @@ fn appraise(sight: Sight, favorite: Color) -> Receipt {
 pub fn appraise_glass(sight: Sight) -> Receipt {
   claim result.total >= 0
 
-  areas = sight.areas()
-  var receipt = appraise_colors(areas)
+  var receipt = appraise_colors(sight.areas())
   receipt.add(:mirrors(sight.mirrors), (receipt.total * sight.mirrors.bonus_percent).ceil_div(100))
   receipt.add(:lamp(sight.lamp), (receipt.total * sight.lamp.bonus_percent).ceil_div(100))
-  muddied = mud_percent(areas)
+  muddied = sight.mud_percent()
   receipt.add(:mud(muddied), -(receipt.total * muddied / 100))
   receipt
 }
@@ -127,11 +126,3 @@ fn appraise_colors(areas: Map<Tint, Size>) -> Receipt {
 
 // Pay grows with the square root of the area, so two colors beat twice as much of one.
 fn pay_for(appeal: Int, area: Size) -> Size { (appeal * area.isqrt()).ceil_div(full_side) }
-
-// How much of the glass in view has turned to mud.
-pub fn mud_percent(areas: Map<Tint, Size>) -> Int {
-  claim 0 <= result <= 100
-
-  mud = areas.get(:mud) else return 0
-  mud * 100 / max(areas.values().sum(), 1)
-}

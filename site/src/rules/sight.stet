@@ -125,6 +125,8 @@ proof fn uncovered_spot_is_unchanged(all: [Pane], removed: Size, rest: [Pane], s
 
 pub fn Patch.has(self, id: Int) -> Bool { @layers.any(layer => layer.id == id) }
 
+pub fn Sight.shows(self, id: Int) -> Bool { @patches.any(patch => patch.has(id)) }
+
 // The area of each tint that shows, apart from the dark between the shards.
 pub fn Sight.areas(self) -> Map<Tint, Size> {
   var areas = Map<Tint, Size>()
@@ -135,6 +137,15 @@ pub fn Sight.areas(self) -> Map<Tint, Size> {
   }
 
   areas
+}
+
+// How much of the glass in view has turned to mud.
+pub fn Sight.mud_percent(self) -> Int {
+  claim 0 <= result <= 100
+
+  areas = @areas()
+  mud = areas.get(:mud) else return 0
+  mud * 100 / max(areas.values().sum(), 1)
 }
 
 // What would have been seen if one shard hadn't been in the chamber.

@@ -1,0 +1,55 @@
+// Paints the chamber from behind the mirrors, with the glass that's outside the wedge in shadow.
+import browser
+import math { pi, tau }
+import ../rules/optics { Mirrors, wedge_length }
+import ../rules/point { Point }
+import ../rules/sight { Scene }
+import ../rules/tumble { chamber_center, chamber_radius }
+import ./shades { glow_of }
+import ./shards { paint_chamber_floor, paint_glass }
+
+// Fills a square canvas.
+pub fn paint_chamber(canvas: HTMLCanvasElement, scene: Scene) {
+  pen = canvas.get_context("2d") else return
+  radius = F64(canvas.width) / 2.0
+  pen.reset()
+  pen.translate(radius, radius)
+  pen.scale(radius / chamber_radius, -radius / chamber_radius)
+  pen.translate(-chamber_center.x, -chamber_center.y)
+
+  pen.fill_style = glow_of(scene.lamp).lighter(6.0).css()
+  trace_wall(pen)
+  pen.fill()
+  paint_chamber_floor(pen)
+  paint_glass(pen, scene, square_around_chamber())
+  paint_shadow(pen, scene.mirrors)
+}
+
+fn square_around_chamber() -> List<Point> {
+  List.filled_by(4, i => chamber_center + Point.polar(chamber_radius * 1.5, F64(i) * pi / 2.0))
+}
+
+fn trace_wall(pen: CanvasRenderingContext2D) {
+  pen.begin_path()
+  pen.arc(chamber_center.x, chamber_center.y, chamber_radius, 0, tau)
+}
+
+fn add_wedge(pen: CanvasRenderingContext2D, mirrors: Mirrors) {
+  half = mirrors.radians() / 2.0
+  pen.move_to(0, 0)
+  pen.arc(0, 0, wedge_length, pi / 2.0 - half, pi / 2.0 + half)
+  pen.close_path()
+}
+
+fn paint_shadow(pen: CanvasRenderingContext2D, mirrors: Mirrors) {
+  pen.fill_style = "rgb(14 8 20 / 0.66)"
+  trace_wall(pen)
+  add_wedge(pen, mirrors)
+  pen.fill(:evenodd)
+
+  pen.stroke_style = "#eec06a"
+  pen.line_width = 16
+  pen.begin_path()
+  add_wedge(pen, mirrors)
+  pen.stroke()
+}

@@ -1,0 +1,35 @@
+// A look behind the mirrors, which shows why the view is what it is.
+import browser
+import ../game
+import ../paint/chamber { paint_chamber }
+import ./picture { sharpen }
+
+pub view Chamber() {
+  var canvas: HTMLCanvasElement? = none
+  live resting = game.booth.scene()
+  live sight = @resting.sight()
+  live seen = @resting.pieces.count(piece => @sight.shows(piece.id))
+
+  task repaint {
+    restart on game.scene, @canvas
+
+    if @canvas is some(canvas) { paint_chamber(canvas, game.scene) }
+  }
+
+  <section class="panel chamber">
+    <canvas
+      role="img"
+      aria-label="The chamber, with the wedge lit"
+      on.mount={
+        sharpen(element, 150)
+        @canvas = element
+      }
+    ></canvas>
+    <div>
+      <h2>"The chamber"</h2>
+      <p><b>"{@seen} of {@resting.pieces.size}"</b> " in the wedge"</p>
+      <p><b>"{@sight.mud_percent()}%"</b> " mud"</p>
+      <small>"Only glass in the lit wedge earns."</small>
+    </div>
+  </section>
+}

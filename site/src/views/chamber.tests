@@ -1,0 +1,25 @@
+import test_tabs { BrowserTab, css, role }
+import ../helpers { booth_of, open_booth }
+import ../rules/samples { gem }
+
+with test_tabs
+
+// How red the chamber is at a point in its own coordinates.
+fn redness(tab: BrowserTab, x: F64, y: F64) -> Int {
+  chamber = role(:img, "The chamber, with the wedge lit")
+  radius = tab.bounding_box(chamber).width / 2.0
+  tab.color_at(chamber, radius * (1.0 + x / 790.0), radius * (1.0 - (y - 520.0) / 790.0)).r
+}
+
+test "the chamber lights the glass that's in the wedge, and counts it and its mud" {
+  // Two gems lie exactly on one another, so half of the glass in view is mud.
+  tab = open_booth(booth_of([
+    gem(0, :ruby, 0.0, 380.0), gem(11, :opal, 0.0, 380.0), gem(22, :ruby, 0.0, 780.0),
+    gem(3, :ruby, 480.0, 300.0),
+  ]))
+
+  expect tab.texts(css(".chamber p")) == ["3 of 4 in the wedge", "50% mud"]
+  expect redness(tab, 0.0, 780.0) > 200
+  expect 70 < redness(tab, 480.0, 300.0) < 110
+  expect redness(tab, -480.0, 300.0) < 60
+}
