@@ -13,6 +13,13 @@
   --brass: #eec06a;
   --cream: #f7ecd4;
   --faded: #bfaabf;
+  --background: var(--night);
+  --card: var(--panel);
+  --popover: var(--panel);
+  --muted: var(--night);
+  --secondary: var(--tile);
+  --accent: var(--tile);
+  --border: var(--seam);
   --brass-ring: conic-gradient(from 20deg, #8a5a1c, #f6dc96, #b9822d, #6d4413, #d9a94e, #fff0bd, #a56f24, #6d4413, #c8953c, #8a5a1c);
 }
 
@@ -70,6 +77,7 @@ p, h1, h2, h3, figure { margin: 0 }
 }
 
 .stage { grid-area: stage }
+.counter { grid-area: counter }
 .takings { grid-area: takings }
 .instruments { grid-area: instruments; display: grid; gap: 0.7rem }
 

@@ -4,6 +4,7 @@ import ./money { money }
 import ./views/chamber { Chamber }
 import ./views/eyepiece { Eyepiece }
 import ./views/lately { SeenLately }
+import ./views/shop { Shop }
 import ./views/ticket { Handbill, Ticket }
 
 view Page() {
@@ -21,6 +22,7 @@ view Page() {
         <Chamber/>
         <SeenLately memory={game.booth.memory}/>
       </div>
+      <div class="panel counter"><Shop/></div>
     </main>
   </div>
 }

@@ -1,7 +1,8 @@
 // The game that's being played: the saved booth, and the tumble that's under way.
 import storage
 import ./rules/album { Peep }
-import ./rules/booth { Booth }
+import ./rules/booth { Booth, Ware }
+import ./rules/optics { Mirrors }
 import ./rules/sight { Scene }
 import ./rules/tumble { Motion, Tumble }
 
@@ -49,3 +50,6 @@ pub action play(motion: Motion) {
   @tumble = none
   @latest_here = @saved.change(it => it.show(started))
 }
+
+pub fn buy(ware: Ware) { _ = @saved.change(it => it.buy(ware)) }
+pub fn fit_mirrors(mirrors: Mirrors) { @saved.change(it => it.fit_mirrors(mirrors)) }

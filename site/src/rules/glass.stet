@@ -4,16 +4,16 @@ import ./point { Point }
 
 // `appeal` is how much viewers will pay to see a color, and `depth` is how much light it stops.
 // `price` is in cents, as all money is.
-pub table Color | label: Str     | appeal: Int | depth: Int | price: Int {
-  green         | "Bottle green" | 2           | 2          | 20
-  amber         | "Amber"        | 2           | 2          | 20
-  aqua          | "Aqua"         | 2           | 2          | 20
-  lemon         | "Lemon"        | 4           | 3          | 60
-  rose          | "Rose"         | 7           | 3          | 160
-  cobalt        | "Cobalt"       | 11          | 3          | 400
-  violet        | "Violet"       | 18          | 4          | 1000
-  opal          | "Opal"         | 28          | 4          | 2400
-  ruby          | "Ruby"         | 45          | 5          | 5000
+pub table Color | label: Str | appeal: Int | depth: Int | price: Int {
+  green         | "Green"    | 2           | 2          | 20
+  amber         | "Amber"    | 2           | 2          | 20
+  aqua          | "Aqua"     | 2           | 2          | 20
+  lemon         | "Lemon"    | 4           | 3          | 60
+  rose          | "Rose"     | 7           | 3          | 160
+  cobalt        | "Cobalt"   | 11          | 3          | 400
+  violet        | "Violet"   | 18          | 4          | 1000
+  opal          | "Opal"     | 28          | 4          | 2400
+  ruby          | "Ruby"     | 45          | 5          | 5000
 }
 
 // Dearer glass always pays better, and never stands up to a crowd better.

@@ -35,12 +35,12 @@ claim every wide: Mirrors {
 pub fn Mirrors.radians(self) -> F64 { tau / F64(@sectors) }
 
 // A lamp shines through glass whose depths add up to its `strength`, or less.
-pub table Lamp | label: Str    | strength: Int | bonus_percent: Int | price: Int {
-  candle       | "Candle stub" | 5             | 0                  | 0
-  oil          | "Oil lamp"    | 6             | 20                 | 140
-  gas          | "Gas mantle"  | 7             | 40                 | 700
-  limelight    | "Limelight"   | 9             | 70                 | 2800
-  arc          | "Arc lamp"    | 11            | 100                | 9000
+pub table Lamp | label: Str   | strength: Int | bonus_percent: Int | price: Int {
+  candle       | "Candle"     | 5             | 0                  | 0
+  oil          | "Oil lamp"   | 6             | 20                 | 140
+  gas          | "Gas mantle" | 7             | 40                 | 700
+  limelight    | "Limelight"  | 9             | 70                 | 2800
+  arc          | "Arc lamp"   | 11            | 100                | 9000
 }
 
 pub data Spot { x: Int, y: Int }

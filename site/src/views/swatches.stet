@@ -1,7 +1,9 @@
-// Small drawings of colors and patterns.
+// Small drawings of colors, patterns, shards and mirrors.
 import ../paint/shades { Shade, shade_of }
-import ../rules/glass { Color }
+import ../rules/glass { Color, Glass, Piece }
+import ../rules/optics { Mirrors }
 import ../rules/pattern { Pattern }
+import ../rules/point { Point }
 
 pub view Swatch(color: Color) {
   <svg class="swatch" viewBox="-10 -10 20 20" aria-hidden="true">
@@ -30,4 +32,36 @@ view Disc(radius: Int, color: Color?) {
   shade = color.map(shade_of) else unlit
 
   <circle r={radius} fill="hsl({shade.hue} {shade.saturation}% {shade.lightness}%)"/>
+}
+
+// The id gives the shard its own width, as it does in the chamber.
+pub view ShardIcon(glass: Glass, id: Int = 0) {
+  shade = shade_of(glass.color)
+  corners = Piece { id, glass, angle: -0.8 }.corners()
+
+  <svg class="shard-icon" viewBox="-300 -300 600 600" aria-hidden="true">
+    <polygon
+      points={svg_points(corners, 1.0)}
+      fill="hsl({shade.hue} {shade.saturation}% {shade.lightness}%)"
+    />
+    <polygon points={svg_points(corners, 0.56)} fill="#fff5"/>
+  </svg>
+}
+
+// A wheel with a slice for each reflection.
+pub view MirrorsIcon(mirrors: Mirrors) {
+  <svg class="mirrors-icon" viewBox="-10 -10 20 20" aria-hidden="true">
+    <circle r="10" fill="currentColor" opacity="0.25"/>
+    for sector in 0..mirrors.sectors by 2 {
+      edges = [sector, sector + 1].map(edge => Point.polar(10.0, F64(edge) * mirrors.radians()))
+      <path
+        d="M 0 0 L {edges[0].x} {edges[0].y} A 10 10 0 0 1 {edges[1].x} {edges[1].y}"
+        fill="currentColor"
+      />
+    }
+  </svg>
+}
+
+fn svg_points(corners: [Point], scale: F64) -> Text {
+  corners.map(corner => "{(corner.x * scale).round()},{(corner.y * scale).round()}").join(" ")
 }

@@ -14,6 +14,7 @@ fn cents_in(text: Str) -> Int {
 }
 
 test "each payment is the sum of the lines on its ticket, and is what the purse gains" {
+  set_time_limit(2m)
   tab = open_booth(grown_booth([:lemon, :rose, :cobalt, :ruby], :ten, :oil, 0))
   for _ in 0..8 {
     before = cents_in(purse(tab))

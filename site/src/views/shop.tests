@@ -1,0 +1,65 @@
+import test_tabs { css, open_tab, wait }
+import ../helpers { booth_with, open_booth, purse, saved_booth }
+
+with test_tabs
+
+test "glass is sold in the chosen cut, for the price on its tile" {
+  tab = open_booth(booth_with(300))
+  expect tab.texts(css(".glass .price"))
+    == ["20¢", "20¢", "20¢", "60¢", "$1.60", "$4.00", "$10.00", "$24.00", "$50.00"]
+  expect tab.is_disabled("Buy Cobalt petal for $4.00")
+  tab.click("gem")
+  tab.click("Buy Cobalt gem for $3.00")
+  expect purse(tab) == "0¢" and tab.is_disabled("Buy Amber gem for 15¢")
+  expect tab.texts(css(".chamber p"))[0] == "4 of 4 in the wedge"
+  expect saved_booth(tab).shards[3].piece.glass == Glass { color: :cobalt, cut: :gem }
+}
+
+test "mirrors are paid for once, even on a double click, and then swapped for nothing" {
+  tab = open_booth(booth_with(1000))
+  tab.double_click("Buy 10 reflections for $3.50")
+  expect purse(tab) == "$6.50"
+  expect tab.texts(css(".mirrors [aria-pressed=true] b")) == ["10×36°"]
+  tab.click("Fit 6 reflections")
+  expect tab.texts(css(".mirrors .price"))
+    == ["Fitted", "$1.00", "Fit", "$15.00", "$50.00", "$160.00"]
+  expect purse(tab) == "$6.50" and saved_booth(tab).mirrors == :six
+}
+
+test "a brighter lamp takes the dimmer ones off sale, and shows on the next ticket" {
+  tab = open_booth(booth_with(700))
+  tab.click("Buy Gas mantle for $7.00")
+  expect tab.texts(css(".lamps .price")) == ["Outshone", "Outshone", "Lit", "$28.00", "$90.00"]
+  tab.click("Nudge")
+  wait(1s)
+  expect tab.has_text(css(".ticket"), "Gas mantle +40%")
+}
+
+test "glass that's bought in mid-turn is paid for, and is in the view that's scored" {
+  tab = open_booth(booth_with(60))
+  tab.click("Turn")
+  wait(600ms)
+  tab.click("Buy Lemon petal for 60¢")
+  wait(2s)
+  booth = saved_booth(tab)
+  expect booth.last_peep?.scene.pieces.size == 4 and booth.purse == booth.takings
+}
+
+test "the shop says when there's no more room" {
+  tab = open_booth(booth_with(1000))
+  for _ in 0..21 { tab.click("Buy Aqua petal for 20¢") }
+  expect tab.is_visible("No room. Sell a shard first") and tab.is_disabled("Buy Aqua petal for 20¢")
+}
+
+test "two tabs that turn and shop at the same time share one purse" {
+  first = open_booth(booth_with(140))
+  second = open_tab("/")
+  second.set_frame_rate(5)
+  first.click("Turn")
+  second.click("Turn")
+  first.click("Buy Oil lamp for $1.40")
+  wait(3s)
+  booth = saved_booth(first)
+  expect booth.peep_count == 2 and booth.purse == booth.takings
+  expect purse(first) == money(booth.purse) and purse(second) == money(booth.purse)
+}
