@@ -86,3 +86,10 @@ p, h1, h2, h3, figure { margin: 0 }
 .panel :is(h2, h3) small { color: var(--faded); font: 0.78rem var(--font-sans); letter-spacing: 0 }
 
 .swatch { display: inline-block; flex: none; width: 0.8em; height: 0.8em; border-radius: 50%; box-shadow: 0 0 0 1px #0005; vertical-align: -0.05em }
+
+.hint { color: var(--faded); font-size: 0.82rem; line-height: 1.4 }
+.hint b { color: var(--cream) }
+
+.counter { grid-template-columns: minmax(0, 1fr); padding-top: 0.2rem }
+.counter [role="tab"] { flex: 1; justify-content: center; font: 600 1.1rem var(--font-heading) }
+.counter [role="tabpanel"] { margin: 0; padding: 0.1rem 0 0 }

@@ -1,11 +1,23 @@
 // A Penny a Peep: run a kaleidoscope booth at the fair.
+import widgets/tabs
 import ./game
 import ./money { money }
 import ./views/chamber { Chamber }
 import ./views/eyepiece { Eyepiece }
 import ./views/lately { SeenLately }
+import ./views/ledger { Ledger }
 import ./views/shop { Shop }
 import ./views/ticket { Handbill, Ticket }
+
+table Counter | label: Str {
+  shop        | "Shop"
+  shards      | "Shards"
+}
+
+var counter = Counter.shop
+
+// The shard whose row is being pointed at.
+var marked: Int? = none
 
 view Page() {
   <div class="booth dark">
@@ -19,10 +31,29 @@ view Page() {
         if game.booth.last_peep is some(peep) { <Ticket peep={peep}/> } else { <Handbill/> }
       </div>
       <div class="instruments">
-        <Chamber/>
+        <Chamber marked={@marked}/>
         <SeenLately memory={game.booth.memory}/>
       </div>
-      <div class="panel counter"><Shop/></div>
+      <div class="panel counter">
+        <tabs.Tabs
+          id="counter"
+          aria-label="The counter"
+          items={Counter.all}
+          selected={@counter}
+          on.select={
+            @counter = value
+            @marked = none
+          }
+        >
+          view label(tab) { {tab.label} }
+        </tabs.Tabs>
+        <tabs.Panel id="counter">
+          match @counter {
+            :shop => <Shop/>
+            :shards => <Ledger on.point={@marked = value}/>
+          }
+        </tabs.Panel>
+      </div>
     </main>
   </div>
 }

@@ -53,3 +53,6 @@ pub action play(motion: Motion) {
 
 pub fn buy(ware: Ware) { _ = @saved.change(it => it.buy(ware)) }
 pub fn fit_mirrors(mirrors: Mirrors) { @saved.change(it => it.fit_mirrors(mirrors)) }
+pub fn set_aside(id: Int) { @saved.change(it => it.set_aside(id)) }
+pub fn put_back(id: Int) { @saved.change(it => it.put_back(id)) }
+pub fn sell(id: Int) { @saved.change(it => it.sell(id)) }

@@ -1,15 +1,16 @@
 // Paints the chamber from behind the mirrors, with the glass that's outside the wedge in shadow.
 import browser
 import math { pi, tau }
+import ../rules/glass { Piece }
 import ../rules/optics { Mirrors, wedge_length }
 import ../rules/point { Point }
 import ../rules/sight { Scene }
 import ../rules/tumble { chamber_center, chamber_radius }
 import ./shades { glow_of }
-import ./shards { paint_chamber_floor, paint_glass }
+import ./shards { outline, paint_chamber_floor, paint_glass }
 
-// Fills a square canvas.
-pub fn paint_chamber(canvas: HTMLCanvasElement, scene: Scene) {
+// Fills a square canvas, and outlines the shard whose id is `marked`.
+pub fn paint_chamber(canvas: HTMLCanvasElement, scene: Scene, marked: Int?) {
   pen = canvas.get_context("2d") else return
   radius = F64(canvas.width) / 2.0
   pen.reset()
@@ -23,6 +24,9 @@ pub fn paint_chamber(canvas: HTMLCanvasElement, scene: Scene) {
   paint_chamber_floor(pen)
   paint_glass(pen, scene, square_around_chamber())
   paint_shadow(pen, scene.mirrors)
+  for piece in scene.pieces {
+    if piece.id == marked { paint_mark(pen, piece) }
+  }
 }
 
 fn square_around_chamber() -> List<Point> {
@@ -51,5 +55,13 @@ fn paint_shadow(pen: CanvasRenderingContext2D, mirrors: Mirrors) {
   pen.line_width = 16
   pen.begin_path()
   add_wedge(pen, mirrors)
+  pen.stroke()
+}
+
+fn paint_mark(pen: CanvasRenderingContext2D, piece: Piece) {
+  pen.stroke_style = "white"
+  pen.line_width = 30
+  pen.begin_path()
+  outline(pen, piece.corners())
   pen.stroke()
 }

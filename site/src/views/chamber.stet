@@ -4,16 +4,17 @@ import ../game
 import ../paint/chamber { paint_chamber }
 import ./picture { sharpen }
 
-pub view Chamber() {
+// `marked` is the id of a shard to point out.
+pub view Chamber(marked: Int?) {
   var canvas: HTMLCanvasElement? = none
   live resting = game.booth.scene()
   live sight = @resting.sight()
   live seen = @resting.pieces.count(piece => @sight.shows(piece.id))
 
   task repaint {
-    restart on game.scene, @canvas
+    restart on game.scene, marked, @canvas
 
-    if @canvas is some(canvas) { paint_chamber(canvas, game.scene) }
+    if @canvas is some(canvas) { paint_chamber(canvas, game.scene, marked) }
   }
 
   <section class="panel chamber">

@@ -1,0 +1,116 @@
+// The record of each shard's contribution, and the drawer for those that have been pruned.
+import fields
+import icons { Icon }
+import extra/data_table { actions_column, column }
+import ../game
+import ../money { money, signed_tenths }
+import ../rules/booth { Shard }
+import ../rules/credit { recent_peeps }
+import ../rules/glass { Glass }
+import ./swatches { ShardIcon }
+
+// A shard that has had no peeps yet has no averages.
+data Entry { id: Int, glass: Glass, seen: Int?, mud: Int?, adds: Int?, earned: Int }
+Entry is fields.Fields
+
+fn entry_for(shard: Shard) -> Entry {
+  record = shard.record
+  is_tried = not record.recent.is_empty()
+  Entry {
+    id: shard.piece.id,
+    glass: shard.piece.glass,
+    seen: if is_tried { record.seen_percent() } else { none },
+    mud: if is_tried { record.mud_percent() } else { none },
+    adds: if is_tried { record.gain_tenths() } else { none },
+    earned: record.earned,
+  }
+}
+
+// The number tells twins apart.
+fn full_name(id: Int, glass: Glass) -> Text { "{glass.label()} no. {id}" }
+
+// `on.point` gives the id of the shard whose row has the pointer or the focus.
+pub view Ledger(on.point: Int?) {
+  live entries = game.booth.shards.filter(shard => shard.is_in_chamber).map(entry_for)
+  live columns = [
+    column("id", "Shard"), column("seen", "Seen"), column("mud", "Mud"), column("adds", "Adds"),
+    column("earned", "Earned"), actions_column("Set aside", width: 48),
+  ]
+  live table = data_table.table(@entries, entry => "{entry.id}", @columns)
+
+  <div class="ledger" tabindex="-1">
+    <data_table.Table table={@table} label="Shards in the chamber" cards={false} class="records">
+      view row(index, row) {
+        <data_table.TableRow
+          table={@table}
+          index={index}
+          row={row}
+          cell={Cell}
+          on.pointerenter={on.point(row.record.id)}
+          on.pointerleave={on.point(none)}
+          on.focusin={on.point(row.record.id)}
+          on.focusout={on.point(none)}
+        />
+      }
+    </data_table.Table>
+    <p class="hint">
+      <b>"Adds"</b>
+      " is how much more a peep's glass is worth with this shard than without it, over "
+      "its last {recent_peeps} peeps. If that's " <span class="loss">"below zero"</span>
+      ", it spoils more than it gives. " <b>"Earned"</b> " is its share of all the takings."
+    </p>
+    <Drawer shards={game.booth.shards.filter(shard => not shard.is_in_chamber)}/>
+  </div>
+}
+
+view Cell(entry: Entry, field: Text) {
+  match field {
+    "id" => <span class="name">
+      <ShardIcon glass={entry.glass} id={entry.id}/>{entry.glass.label()}
+    </span>
+    "seen" => "{percent(entry.seen)}"
+    "mud" => "{percent(entry.mud)}"
+    "adds" => <b class.loss={(entry.adds else 0) < 0}>{entry.adds.map(signed_tenths) else "new"}</b>
+    "earned" => "{money(entry.earned)}"
+    else => <button
+      class="ghost icon small"
+      title="Set aside in the drawer"
+      aria-label="Set aside {full_name(entry.id, entry.glass)}"
+      disabled={not game.booth.can_set_aside(entry.id)}
+      on.click={game.set_aside(entry.id)}
+    >
+      <Icon name={icons.archive}/>
+    </button>
+  }
+}
+
+fn percent(part: Int?) -> Text { part.map(number => "{number}%") else "–" }
+
+view Drawer(shards: List<Shard>) {
+  <section class="drawer">
+    <h3>"The drawer " <small>"Glass sells for half its price"</small></h3>
+    if shards.is_empty() {
+      <p class="hint">
+        "Set a shard aside to try the chamber without it. You can put it back, or sell it."
+      </p>
+    }
+    <ul>
+      for shard in shards key shard.piece.id {
+        (id, glass) = (shard.piece.id, shard.piece.glass)
+        <li>
+          <span class="name"><ShardIcon glass={glass} id={id}/>{glass.label()}</span>
+          <button
+            class="small"
+            aria-label="Put back {full_name(id, glass)}"
+            on.click={game.put_back(id)}
+          >
+            "Put back"
+          </button>
+          <button class="small" aria-label="Sell {full_name(id, glass)}" on.click={game.sell(id)}>
+            "Sell for {money(glass.resale_price())}"
+          </button>
+        </li>
+      }
+    </ul>
+  </section>
+}

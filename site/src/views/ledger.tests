@@ -1,0 +1,77 @@
+import test_tabs { BrowserTab, css, role }
+import ../helpers { booth_of, open_booth, purse, saved_booth }
+import ../rules/booth { Booth }
+import ../rules/samples { gem }
+import ../rules/tumble { Tumble }
+
+with test_tabs
+
+// One peep, of a ruby with a green gem over part of it, and an opal that's outside the wedge.
+fn open_spoiled_ruby() -> BrowserTab {
+  var booth = booth_of([
+    gem(11, :ruby, 0.0, 620.0), gem(22, :green, 60.0, 620.0), gem(33, :opal, 500.0, 250.0),
+  ])
+
+  _ = booth.show(Tumble { motion: :nudge, seed: 1 })
+  tab = open_booth(booth)
+  tab.click("Shards")
+  tab
+}
+
+test "the ledger shows what each shard earned, and which one is spoiling the view" {
+  tab = open_spoiled_ruby()
+
+  // There are 52 spots of ruby, 46 of green and 138 of mud, which are worth 23 + 1 less 58%, or 11.
+  // Alone, the ruby would be worth 42 and the green 2. With its tips, the glass took 18.
+  expect tab.texts(css("tbody tr"))
+    == ["Ruby gem 100% 72% +9.0¢ 17¢", "Green gem 100% 75% −31¢ 1¢", "Opal gem 0% 0% 0.0¢ 0¢"]
+}
+
+test "a new shard has no averages yet" {
+  tab = open_booth(Booth())
+  tab.click("Shards")
+  expect tab.texts(css("tbody tr"))[0] == "Green slab – – new 0¢"
+}
+
+test "the ledger sorts by what a shard adds" {
+  tab = open_spoiled_ruby()
+  tab.click(role(:button, "Adds"))
+  expect tab.texts(css("tbody .name")) == ["Green gem", "Opal gem", "Ruby gem"]
+}
+
+test "setting the culprit aside clears the mud, and it can be put back or sold" {
+  tab = open_spoiled_ruby()
+  tab.click("Set aside Green gem no. 22")
+  expect tab.texts(css(".chamber p")) == ["1 of 2 in the wedge", "0% mud"]
+  tab.click("Put back Green gem no. 22")
+  expect tab.count(css("tbody tr")) == 3 and tab.count(css(".drawer li")) == 0
+
+  before = saved_booth(tab).purse
+  tab.click("Set aside Green gem no. 22")
+  expect tab.has_text(css(".drawer"), "Sell for 7¢")
+  tab.click("Sell Green gem no. 22")
+  expect purse(tab) == money(before + 7) and tab.count(css(".drawer li")) == 0
+}
+
+test "a double click sells one shard and not its neighbor, and the last one can't be set aside" {
+  tab = open_booth(Booth())
+  tab.click("Shards")
+  tab.click("Set aside Aqua sliver no. 3")
+  tab.click("Set aside Green slab no. 1")
+  expect tab.is_disabled("Set aside Amber petal no. 2")
+  tab.double_click("Sell Green slab no. 1")
+  expect purse(tab) == "15¢" and tab.texts(css(".drawer .name")) == ["Aqua sliver"]
+}
+
+test "pointing at a row outlines its shard in the chamber" {
+  tab = open_booth(booth_of([gem(0, :ruby, 400.0, 520.0)]))
+  chamber = role(:img, "The chamber, with the wedge lit")
+  radius = tab.bounding_box(chamber).width / 2.0
+  (x, y) = (radius * (1.0 + 400.0 / 790.0), radius * (1.0 + 146.0 / 790.0))
+  tab.click("Shards")
+  expect tab.color_at(chamber, x, y).g < 100
+  tab.hover(css("tbody .name"))
+  expect tab.color_at(chamber, x, y).g > 200
+  tab.hover("Turn")
+  expect tab.color_at(chamber, x, y).g < 100
+}
