@@ -4,6 +4,7 @@ import ./game
 import ./money { money }
 import ./views/chamber { Chamber }
 import ./views/eyepiece { Eyepiece }
+import ./views/gallery { Gallery }
 import ./views/lately { SeenLately }
 import ./views/ledger { Ledger }
 import ./views/shop { Shop }
@@ -12,6 +13,7 @@ import ./views/ticket { Handbill, Ticket }
 table Counter | label: Str {
   shop        | "Shop"
   shards      | "Shards"
+  album | "Album"
 }
 
 var counter = Counter.shop
@@ -51,6 +53,7 @@ view Page() {
           match @counter {
             :shop => <Shop/>
             :shards => <Ledger on.point={@marked = value}/>
+            :album => <Gallery album={game.booth.album}/>
           }
         </tabs.Panel>
       </div>

@@ -12,7 +12,7 @@
 }
 
 header { display: grid; grid-template-columns: 4rem 1fr; gap: 0.7rem; align-items: center; min-height: 4.6rem }
-h2 { font-size: 1.1rem; line-height: 1.2 }
+header h2 { color: inherit; font-size: 1.1rem; line-height: 1.2 }
 small { color: #6f5637; font-size: 0.78rem }
 q { display: block; font: italic 0.95rem/1.15 var(--font-heading) }
 

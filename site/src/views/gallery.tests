@@ -1,0 +1,56 @@
+import test_tabs { BrowserTab, css, role, wait }
+import ../helpers { booth_of, grown_booth, open_booth, turn }
+import ../rules/booth { Booth }
+import ../rules/samples { gem }
+import ../rules/tumble { Tumble }
+
+with test_tabs
+
+test "the album starts empty, and takes the first peep" {
+  tab = open_booth(Booth())
+  tab.click("Album")
+  expect tab.has_text(css(".gallery"), "Your 9 best-paying views will be kept here.")
+  turn(tab)
+  expect tab.texts(css(".gallery li b")) == tab.texts(css(".total strong"))
+}
+
+test "the album lists the nine best payments, best first" {
+  var booth = grown_booth([:rose, :cobalt, :violet], :eight, :oil, 0), paid = List<Int>()
+  for seed in 0..25 { paid.push(booth.show(Tumble { motion: :turn, seed }).paid()) }
+  tab = open_booth(booth)
+  tab.click("Album")
+  expect tab.texts(css(".gallery li b")) == paid.sorted().reversed()[..9].map(money)
+}
+
+// The only peep is of a ruby, which has been put in the drawer since.
+fn open_old_ruby() -> BrowserTab {
+  var booth = booth_of([gem(0, :ruby, 0.0, 760.0), gem(1, :green, 500.0, 250.0)])
+  _ = booth.show(Tumble { motion: :nudge, seed: 1 })
+  booth.set_aside(0)
+  tab = open_booth(booth)
+  tab.click("Album")
+  tab.click("Open peep 1, which paid 54¢")
+  tab
+}
+
+test "a page shows the view and the ticket as they were, whatever the chamber holds now" {
+  tab = open_old_ruby()
+  expect tab.texts(css("dialog .ticket li b")) == ["1¢", "42¢", "11¢"]
+  picture = role(:img, "Peep 1 at full size")
+  radius = tab.bounding_box(picture).width / 2.0
+  expect tab.color_at(picture, radius * 1.76, radius).r > 150
+  tab.press("escape")
+  expect tab.count(css("dialog")) == 0
+}
+
+test "a print is saved as a PNG" {
+  set_time_limit(2m)
+  tab = open_old_ruby()
+  tab.click("Save a print")
+
+  // The browser encodes the picture in real time, which a wait on the page's clock doesn't cover.
+  while tab.downloads().is_empty() { wait(100ms) }
+  print = tab.downloads()[0]
+  expect print.name == "peep-1.png" and print.body[1..4] == "PNG".bytes
+  expect print.body.be32(16) == 1600
+}
