@@ -1,5 +1,6 @@
 // A Penny a Peep: run a kaleidoscope booth at the fair.
 import widgets/tabs
+import widgets/toasts
 import ./game
 import ./money { money }
 import ./views/chamber { Chamber }
@@ -7,13 +8,14 @@ import ./views/eyepiece { Eyepiece }
 import ./views/gallery { Gallery }
 import ./views/lately { SeenLately }
 import ./views/ledger { Ledger }
+import ./views/renown { PrizeGiving, Renown }
 import ./views/shop { Shop }
 import ./views/ticket { Handbill, Ticket }
 
 table Counter | label: Str {
   shop        | "Shop"
   shards      | "Shards"
-  album | "Album"
+  album       | "Album"
 }
 
 var counter = Counter.shop
@@ -25,6 +27,7 @@ view Page() {
   <div class="booth dark">
     <header class="marquee">
       <h1>"A Penny a Peep"</h1>
+      <Renown/>
       <p class="purse"><small>"Purse"</small><strong>{money(game.booth.purse)}</strong></p>
     </header>
     <main>
@@ -58,5 +61,9 @@ view Page() {
         </tabs.Panel>
       </div>
     </main>
+    if game.prizewinner is some(winner) {
+      <PrizeGiving winner={winner} on.close={game.accept_prize()}/>
+    }
+    <toasts.ToastList/>
   </div>
 }

@@ -1,13 +1,16 @@
 // The game that's being played: the saved booth, and the tumble that's under way.
 import storage
+import widgets/toasts
 import ./rules/album { Peep }
 import ./rules/booth { Booth, Ware }
 import ./rules/optics { Mirrors }
 import ./rules/sight { Scene }
+import ./rules/standing { Standing }
 import ./rules/tumble { Motion, Tumble }
 
 live saved = storage.slot("booth", Booth())
 pub live booth = @saved.value
+pub live standing = Standing.for_pay(@booth.album.best_pay())
 
 // A tumble changes nothing in the booth until it comes to rest. So a reload in mid-turn can't lose
 // a payment or make one twice.
@@ -16,6 +19,9 @@ var progress = 0.0
 
 // The latest peep since the page was opened, which is the only one to make a fuss about.
 pub var latest_here: Peep? = none
+
+// The peep that has just made the booth Best in Fair.
+pub var prizewinner: Peep? = none
 
 pub live is_turning = @tumble is not none
 
@@ -48,8 +54,22 @@ pub action play(motion: Motion) {
   }
 
   @tumble = none
-  @latest_here = @saved.change(it => it.show(started))
+  collect(started)
 }
+
+fn collect(finished: Tumble) {
+  before = @standing
+  peep = @saved.change(it => it.show(finished))
+  @latest_here = peep
+  if @standing == before { return }
+  if @standing == :best_in_fair {
+    @prizewinner = peep
+  } else {
+    toasts.show("Word gets round. Your standing rises to {@standing.label}.", kind: :success)
+  }
+}
+
+pub fn accept_prize() { @prizewinner = none }
 
 pub fn buy(ware: Ware) { _ = @saved.change(it => it.buy(ware)) }
 pub fn fit_mirrors(mirrors: Mirrors) { @saved.change(it => it.fit_mirrors(mirrors)) }

@@ -5,7 +5,7 @@ pub table Standing | label: Str         | least_pay: Int {
   crowd_pleaser    | "Crowd-pleaser"    | 100
   talk_of_the_town | "Talk of the town" | 300
   star_attraction  | "Star attraction"  | 1000
-  best_in_fair     | "Best in Fair"     | 2500
+  best_in_fair     | "Best in Fair"     | 2000
 }
 
 pub fn Standing.for_pay(best_pay: Int) -> Standing {

@@ -56,8 +56,11 @@
   color: #ffe9b0;
   font: 700 1.4rem/1.3 var(--font-heading);
   font-variant-numeric: lining-nums;
+  white-space: nowrap;
   pointer-events: none;
 }
+
+.coin small { margin-inline-start: 0.5rem; font-size: 0.95rem; font-style: italic }
 
 @media (prefers-reduced-motion: no-preference) {
   .coin { animation: pop 0.45s cubic-bezier(0.2, 1.6, 0.5, 1) }

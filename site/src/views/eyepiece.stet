@@ -14,7 +14,10 @@ pub view Eyepiece() {
         <Picture scene={game.scene} size={640} label="The view through the eyepiece"/>
       </div>
       if game.latest_here is some(peep) {
-        <p class="coin" key={peep.number} aria-hidden="true">"+{money(peep.paid())}"</p>
+        <p class="coin" key={peep.number} aria-hidden="true">
+          <b>"+{money(peep.paid())}"</b>
+          if game.booth.album.page_of(peep.number) == 1 { <small>"Best yet"</small> }
+        </p>
       }
     </div>
     <div class="controls" class.busy={game.is_turning}>

@@ -21,7 +21,7 @@ test "each payment is the sum of the lines on its ticket, and is what the purse 
     turn(tab)
     paid = tab.texts(css(".ticket li b")).sum(cents_in)
     expect tab.texts(css(".total strong")).map(cents_in) == [paid]
-    expect tab.texts(css(".coin")) == ["+{money(paid)}"]
+    expect tab.texts(css(".coin b")) == ["+{money(paid)}"]
     expect cents_in(purse(tab)) == before + paid
   }
 }

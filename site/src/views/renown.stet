@@ -1,0 +1,36 @@
+// The booth's standing, and the fuss that's made when it rises.
+import icons { Icon }
+import widgets/dialog
+import ../game
+import ../money { money }
+import ../rules/album { Peep }
+import ./picture { Picture }
+
+pub view Renown() {
+  best = game.booth.album.best_pay()
+
+  <div class="renown">
+    <Icon name={icons.award}/>
+    <b>{game.standing.label}</b>
+    if game.standing.next() is some(next) {
+      <small>"Take {money(next.least_pay)} in one peep to be {next.label}"</small>
+      <progress aria-label="Best peep so far" max={next.least_pay} value={best}></progress>
+    } else {
+      <small>"Your best peep took {money(best)}"</small>
+    }
+  </div>
+}
+
+pub view PrizeGiving(winner: Peep, on.close) {
+  <dialog.Dialog class="prize" aria-label="Best in Fair" on.close={on.close()}>
+    <div class="stack">
+      <h2>"Best in Fair"</h2>
+      <Picture scene={winner.scene} size={380} label="The winning view"/>
+      <p>
+        "{winner.viewer.label} paid " <b>{money(winner.paid())}</b> " for this, on peep no. "
+        "{winner.number.with_commas()}, and the judges have pinned the blue ribbon to your awning."
+      </p>
+      <button class="primary" autofocus on.click={on.close()}>"Keep the booth open"</button>
+    </div>
+  </dialog.Dialog>
+}

@@ -1,0 +1,51 @@
+import test_tabs { BrowserTab, css, role, wait }
+import ../helpers { booth_of, open_booth }
+import ../rules/booth { Booth }
+import ../rules/glass { Color, Glass, Piece }
+import ../rules/samples { gem }
+import ../rules/tumble { Tumble }
+
+with test_tabs
+
+fn nudge(tab: BrowserTab) {
+  tab.click("Nudge")
+  wait(1200ms)
+}
+
+test "a new booth is told what to aim for" {
+  tab = open_booth(Booth())
+  expect tab.texts(css(".renown")) == ["Curiosity Take 25¢ in one peep to be Sideshow"]
+}
+
+test "a good peep raises the booth's standing, and a poorer one doesn't lower it" {
+  tab = open_booth(booth_of([gem(0, :ruby, 0.0, 760.0), gem(1, :green, 500.0, 250.0)]))
+  nudge(tab)
+  expect tab.is_visible("Word gets round. Your standing rises to Sideshow.")
+  expect tab.is_visible("Best yet")
+  tab.click("Shards")
+  tab.click("Set aside Ruby gem no. 0")
+  nudge(tab)
+  expect tab.texts(css(".renown")) == ["Sideshow Take $1.00 in one peep to be Crowd-pleaser"]
+  expect not tab.is_visible("Best yet")
+}
+
+test "the prize is given once, and the game goes on" {
+  booth = booth_of(prize_glass(), mirrors: :twenty_four, lamp: :arc)
+  tab = open_booth(booth)
+  nudge(tab)
+  expect tab.has_text(role(:dialog, "Best in Fair"), "on peep no. 1")
+  tab.click("Keep the booth open")
+  nudge(tab)
+  expect tab.count(role(:dialog)) == 0 and tab.texts(css(".renown b")) == ["Best in Fair"]
+}
+
+// Fine glass, which this seed happens to lay out so well that any nudge wins.
+fn prize_glass() -> List<Piece> {
+  colors: List<Color> = [:ruby, :ruby, :ruby, :opal, :opal, :violet, :cobalt, :rose, :lemon, :green]
+  List.filled_by(colors.size, id => {
+    Tumble { motion: :turn, seed: 478 }.land(Piece {
+      id,
+      glass: Glass { color: colors[id], cut: :petal },
+    })
+  })
+}
