@@ -23,6 +23,8 @@ pub var latest_here: Peep? = none
 // The peep that has just made the booth Best in Fair.
 pub var prizewinner: Peep? = none
 
+pub var is_wound = false
+
 pub live is_turning = @tumble is not none
 
 // The chamber as it looks at this moment.
@@ -69,9 +71,23 @@ fn collect(finished: Tumble) {
   }
 }
 
+// The clockwork rests between turns, for long enough to read the ticket or to get a nudge in.
+task clockwork {
+  run while @is_wound and @booth.has_clockwork and not @is_turning
+
+  await sleep(1500ms)
+  play(:turn)
+}
+
+pub fn wind(is_on: Bool) { @is_wound = is_on }
+
 pub fn accept_prize() { @prizewinner = none }
 
-pub fn buy(ware: Ware) { _ = @saved.change(it => it.buy(ware)) }
+pub fn buy(ware: Ware) {
+  is_bought = @saved.change(it => it.buy(ware))
+  if is_bought and ware == :clockwork { @is_wound = true }
+}
+
 pub fn fit_mirrors(mirrors: Mirrors) { @saved.change(it => it.fit_mirrors(mirrors)) }
 pub fn set_aside(id: Int) { @saved.change(it => it.set_aside(id)) }
 pub fn put_back(id: Int) { @saved.change(it => it.put_back(id)) }

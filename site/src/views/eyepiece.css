@@ -40,6 +40,8 @@
 
 .controls .turn:hover { background: linear-gradient(#ffedbd, #e8ad45) }
 
+.clockwork { margin: 0 0 0 0.4rem; font: 600 1rem var(--font-heading) }
+
 .queue { min-height: 1.5em; color: var(--faded); text-align: center }
 .queue b { color: var(--cream); font-weight: 600 }
 

@@ -23,6 +23,12 @@ pub view Eyepiece() {
     <div class="controls" class.busy={game.is_turning}>
       <button class="turn" on.click={game.play(:turn)}><Icon name={icons.rotate_cw}/>"Turn"</button>
       <button on.click={game.play(:nudge)}>"Nudge"</button>
+      if game.booth.has_clockwork {
+        <label class="clockwork">
+          <input type="checkbox" role="switch" checked={game.is_wound} on.change={game.wind(checked)}/>
+          "Clockwork"
+        </label>
+      }
     </div>
     <p class="queue">
       "Next in line: " <b>{@viewer.label}</b> ", fond of "

@@ -56,3 +56,6 @@ button.tile:enabled:hover { background: #43304f }
 .glass b { grid-area: name; align-self: end }
 .glass .price { grid-area: price; font-size: 0.9rem }
 .glass small { grid-area: facts; padding-inline-start: 0.15rem }
+
+.clockwork .tile { display: flex; align-items: center; gap: 0.5rem; padding-inline: 0.6rem; font-size: 0.8rem }
+.clockwork .price { margin-inline-start: auto }

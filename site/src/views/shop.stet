@@ -24,6 +24,15 @@ pub view Shop() {
         for lamp in Lamp.all { <LampTile lamp={lamp}/> }
       </div>
     </section>
+    if game.booth.has_use_for(:clockwork) {
+      <div class="shelf clockwork">
+        <ForSale ware={:clockwork} name="a clockwork crank">
+          <Icon name={icons.cog}/>
+          <b>"Clockwork crank"</b>
+          <small>"Turns the tube while you shop"</small>
+        </ForSale>
+      </div>
+    }
   </div>
 }
 
