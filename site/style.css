@@ -27,6 +27,9 @@ body { background: var(--night) }
 
 .booth {
   min-height: 100dvh;
+
+  /* The corners of the barrel's box stick out as it turns. */
+  overflow: clip;
   background: radial-gradient(60rem 40rem at 45% 45%, #34193a, transparent) fixed, var(--night);
   color: var(--cream);
 }

@@ -17,6 +17,12 @@ pub live standing = Standing.for_pay(@booth.album.best_pay())
 var tumble: Tumble? = none
 var progress = 0.0
 
+// While the tube is being dragged, the tumble goes no further than the hand has taken it.
+var hand: F64? = none
+
+// For someone who has asked for less motion, the view stands still and then changes.
+var is_calm = false
+
 // The latest peep since the page was opened, which is the only one to make a fuss about.
 pub var latest_here: Peep? = none
 
@@ -28,7 +34,10 @@ pub var is_wound = false
 pub live is_turning = @tumble is not none
 
 // The chamber as it looks at this moment.
-pub live scene = in_flight(@booth.scene(), @tumble, @progress)
+pub live scene = in_flight(@booth.scene(), if @is_calm { none } else { @tumble }, @progress)
+
+// How far round the tube has gone in this tumble, in radians.
+pub live sweep = if @is_calm { 0.0 } else { @tumble?.sweep_at(@progress) else 0.0 }
 
 fn in_flight(resting: Scene, moving: Tumble?, part: F64) -> Scene {
   under_way = moving else return resting
@@ -46,18 +55,30 @@ pub action play(motion: Motion) {
   started = Tumble { motion, seed: Random.below(1_000_000_000) }
   @tumble = started
   @progress = 0.0
+  @is_calm = Window.matches_media("(prefers-reduced-motion: reduce)")
   var last_frame = await Window.next_frame()
   while @progress < 1.0 {
     now = await Window.next_frame()
 
     // A hidden tab gets no frames, so a long gap counts as a short one.
-    @progress = min(@progress + min(now - last_frame, 250.0) / milliseconds_for(motion), 1.0)
+    step = min(now - last_frame, 250.0) / milliseconds_for(motion)
+    @progress = min(@progress + step, @hand else 1.0)
     last_frame = now
   }
 
   @tumble = none
+  @hand = none
   collect(started)
 }
+
+// Winds the tube on by part of a turn. A hand that keeps going starts one turn after another.
+pub fn drag(part: F64) {
+  play(:turn)
+  @hand = min((@hand else @progress) + part, 1.0)
+}
+
+// A turn that's let go of runs on to its end.
+pub fn let_go() { @hand = none }
 
 fn collect(finished: Tumble) {
   before = @standing

@@ -11,8 +11,8 @@ pub const chamber_radius = 790.0
 // A turn throws every shard to a new place, and a nudge only shifts them. `sweep` is how far round
 // the tube goes, in radians.
 pub table Motion | sweep: F64 {
-  turn           | 2.4
-  nudge          | 0.2
+  turn           | tau * 0.4
+  nudge          | tau / 30.0
 }
 
 // The seed settles where everything lands, so the page can show a tumble before it's paid for.
@@ -48,7 +48,7 @@ fn nudged(edit rng: Rng, piece: Piece) -> Point {
 // slides toward its new place as it goes.
 pub fn Tumble.in_flight(self, piece: Piece, progress: F64) -> Piece {
   landed = @land(piece)
-  carried = eased(progress) * @motion.sweep
+  carried = @sweep_at(progress)
 
   // The shards don't all let go at the same moment.
   delay = F64((piece.id * 5).floor_mod(7)) * 0.04
@@ -62,6 +62,8 @@ pub fn Tumble.in_flight(self, piece: Piece, progress: F64) -> Piece {
     angle: piece.angle + carried + spin * slid,
   }
 }
+
+pub fn Tumble.sweep_at(self, progress: F64) -> F64 { eased(progress) * @motion.sweep }
 
 fn eased(progress: F64) -> F64 {
   part = progress.clamp(0.0, 1.0)

@@ -7,6 +7,20 @@
   border-radius: 50%;
   background: var(--brass-ring);
   box-shadow: 0 0 0 2px #2a1a08, 0 1rem 3rem #000b, 0 0 6rem #ffb44a22;
+  cursor: grab;
+  touch-action: pan-y pinch-zoom;
+  user-select: none;
+}
+
+.barrel:active { cursor: grabbing }
+
+/* A turn and a nudge each move this by whole ridges, so it doesn't jump when it's reset. */
+.knurl {
+  position: absolute;
+  inset: 0;
+  border-radius: 50%;
+  background: repeating-conic-gradient(#3a220888 0 0.7deg, transparent 1deg 2.7deg, #3a220888 3deg);
+  mask: radial-gradient(closest-side, transparent 95.5%, #000 96%);
 }
 
 .lens {

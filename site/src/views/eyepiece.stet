@@ -1,5 +1,6 @@
 // The middle of the page: the view, and the buttons that change it.
 import icons { Icon }
+import extra/gestures
 import ../game
 import ../money { money }
 import ./picture { Picture }
@@ -9,23 +10,18 @@ pub view Eyepiece() {
   live viewer = game.booth.next_viewer
 
   <section class="stage" aria-label="The kaleidoscope">
-    <div class="barrel">
-      <div class="lens">
-        <Picture scene={game.scene} size={640} label="The view through the eyepiece"/>
-      </div>
-      if game.latest_here is some(peep) {
-        <p class="coin" key={peep.number} aria-hidden="true">
-          <b>"+{money(peep.paid())}"</b>
-          if game.booth.album.page_of(peep.number) == 1 { <small>"Best yet"</small> }
-        </p>
-      }
-    </div>
+    <Barrel/>
     <div class="controls" class.busy={game.is_turning}>
       <button class="turn" on.click={game.play(:turn)}><Icon name={icons.rotate_cw}/>"Turn"</button>
       <button on.click={game.play(:nudge)}>"Nudge"</button>
       if game.booth.has_clockwork {
         <label class="clockwork">
-          <input type="checkbox" role="switch" checked={game.is_wound} on.change={game.wind(checked)}/>
+          <input
+            type="checkbox"
+            role="switch"
+            checked={game.is_wound}
+            on.change={game.wind(checked)}
+          />
           "Clockwork"
         </label>
       }
@@ -38,4 +34,38 @@ pub view Eyepiece() {
       if game.latest_here is some(peep) { "{peep.viewer.label} paid {money(peep.paid())}." }
     </p>
   </section>
+}
+
+// A click turns the tube, and so does dragging it, by one turn for each of its widths.
+view Barrel() {
+  var pointers = gestures.Pointers.new()
+
+  <div
+    class="barrel"
+    on.pointerdown={if event.button == 0 { @pointers.press(event) }}
+    on.pointermove={
+      if @pointers.move(event) is some(motion) {
+        game.drag(motion.dx.hypot(motion.dy) / event.width)
+      }
+    }
+    on.pointerup={
+      game.let_go()
+      if @pointers.lift(event) { game.play(:turn) }
+    }
+    on.pointercancel={
+      game.let_go()
+      @pointers.cancel(event)
+    }
+  >
+    <div class="knurl" style.rotate="{game.sweep.to_degrees()}deg"></div>
+    <div class="lens">
+      <Picture scene={game.scene} size={640} label="The view through the eyepiece"/>
+    </div>
+    if game.latest_here is some(peep) {
+      <p class="coin" key={peep.number} aria-hidden="true">
+        <b>"+{money(peep.paid())}"</b>
+        if game.booth.album.page_of(peep.number) == 1 { <small>"Best yet"</small> }
+      </p>
+    }
+  </div>
 }

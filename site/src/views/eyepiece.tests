@@ -1,0 +1,66 @@
+import test_tabs { BrowserTab, TestColor, css, role, wait }
+import ../helpers { open_booth, saved_booth }
+import ../rules/booth { Booth }
+
+with test_tabs
+
+fn drag_across(tab: BrowserTab, pixels: F64) {
+  tab.point_at(css(".barrel"), 100.0, 250.0)
+  tab.pointer_down()
+  tab.point_at(css(".barrel"), 100.0 + pixels, 250.0)
+}
+
+// A row of pixels across the view.
+fn glimpse(tab: BrowserTab) -> List<TestColor> {
+  view = role(:img, "The view through the eyepiece")
+  List.filled_by(8, i => tab.color_at(view, 40.0 + F64(i) * 25.0, 200.0))
+}
+
+test "a click on the glass turns the tube" {
+  tab = open_booth(Booth())
+  tab.click(css(".barrel"))
+  wait(2s)
+  expect saved_booth(tab).peep_count == 1
+}
+
+test "a drag holds the turn where the hand stops, and it pays once it's let go" {
+  tab = open_booth(Booth())
+  at_rest = glimpse(tab)
+  drag_across(tab, 200.0)
+  wait(3s)
+  expect glimpse(tab) != at_rest and saved_booth(tab).peep_count == 0
+  tab.pointer_up()
+  wait(4s)
+  expect saved_booth(tab).peep_count == 1
+}
+
+test "a hand that keeps going makes turn after turn" {
+  tab = open_booth(Booth())
+  drag_across(tab, 600.0)
+  wait(2s)
+  tab.point_at(css(".barrel"), 100.0, 250.0)
+  wait(2s)
+  expect saved_booth(tab).peep_count == 2
+}
+
+test "a touch that's interrupted doesn't leave the tube stuck" {
+  tab = open_booth(Booth())
+  tab.finger_down(css(".barrel"), 100.0, 250.0)
+  tab.finger_move(css(".barrel"), 250.0, 250.0)
+  wait(2s)
+  expect saved_booth(tab).peep_count == 0
+  tab.cancel_touch()
+  wait(2s)
+  expect saved_booth(tab).peep_count == 1
+}
+
+test "with reduced motion, the view stands still until the turn is over" {
+  tab = open_booth(Booth())
+  tab.set_reduced_motion(true)
+  at_rest = glimpse(tab)
+  tab.click("Turn")
+  wait(1s)
+  expect glimpse(tab) == at_rest
+  wait(1s)
+  expect glimpse(tab) != at_rest
+}
