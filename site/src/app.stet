@@ -1,6 +1,8 @@
 // A Penny a Peep: run a kaleidoscope booth at the fair.
+import icons { Icon }
 import widgets/tabs
 import widgets/toasts
+import ./chimes
 import ./game
 import ./money { money }
 import ./views/chamber { Chamber }
@@ -29,6 +31,16 @@ view Page() {
       <h1>"A Penny a Peep"</h1>
       <Renown/>
       <p class="purse"><small>"Purse"</small><strong>{money(game.booth.purse)}</strong></p>
+      <div class="tools">
+        <button
+          class="ghost icon"
+          aria-label="Sound"
+          aria-pressed={chimes.is_on}
+          on.click={chimes.toggle()}
+        >
+          if chimes.is_on { <Icon name={icons.volume_2}/> } else { <Icon name={icons.volume_x}/> }
+        </button>
+      </div>
     </header>
     <main>
       <Eyepiece/>

@@ -1,6 +1,7 @@
 // The game that's being played: the saved booth, and the tumble that's under way.
 import storage
 import widgets/toasts
+import ./chimes
 import ./rules/album { Peep }
 import ./rules/booth { Booth, Ware }
 import ./rules/optics { Mirrors }
@@ -56,6 +57,7 @@ pub action play(motion: Motion) {
   @tumble = started
   @progress = 0.0
   @is_calm = Window.matches_media("(prefers-reduced-motion: reduce)")
+  chimes.rattle(milliseconds_for(motion) / 1000.0)
   var last_frame = await Window.next_frame()
   while @progress < 1.0 {
     now = await Window.next_frame()
@@ -84,6 +86,7 @@ fn collect(finished: Tumble) {
   before = @standing
   peep = @saved.change(it => it.show(finished))
   @latest_here = peep
+  chimes.play_tune(peep.receipt)
   if @standing == before { return }
   if @standing == :best_in_fair {
     @prizewinner = peep
@@ -106,7 +109,9 @@ pub fn accept_prize() { @prizewinner = none }
 
 pub fn buy(ware: Ware) {
   is_bought = @saved.change(it => it.buy(ware))
-  if is_bought and ware == :clockwork { @is_wound = true }
+  if not is_bought { return }
+  chimes.ring_till()
+  if ware == :clockwork { @is_wound = true }
 }
 
 pub fn fit_mirrors(mirrors: Mirrors) { @saved.change(it => it.fit_mirrors(mirrors)) }
