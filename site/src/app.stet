@@ -1,13 +1,17 @@
 // A Penny a Peep: run a kaleidoscope booth at the fair.
 import icons { Icon }
+import widgets/dialog
+import widgets/shortcuts
 import widgets/tabs
 import widgets/toasts
 import ./chimes
 import ./game
+import ./keys { Shortcut }
 import ./money { money }
 import ./views/chamber { Chamber }
 import ./views/eyepiece { Eyepiece }
 import ./views/gallery { Gallery }
+import ./views/help { Help }
 import ./views/lately { SeenLately }
 import ./views/ledger { Ledger }
 import ./views/renown { PrizeGiving, Renown }
@@ -25,8 +29,24 @@ var counter = Counter.shop
 // The shard whose row is being pointed at.
 var marked: Int? = none
 
+var shows_help = false
+var listener = shortcuts.Listener()
+
+fn run(shortcut: Shortcut) {
+  match shortcut {
+    :turn => game.play(:turn)
+    :nudge => game.play(:nudge)
+    :clockwork => game.wind(not game.is_wound)
+    :sound => chimes.toggle()
+    :help => @shows_help = true
+  }
+}
+
 view Page() {
-  <div class="booth dark">
+  <div
+    class="booth dark"
+    on.keydown={if @listener.press(event, keys.commands) is some(id) { run(id) }}
+  >
     <header class="marquee">
       <h1>"A Penny a Peep"</h1>
       <Renown/>
@@ -39,6 +59,9 @@ view Page() {
           on.click={chimes.toggle()}
         >
           if chimes.is_on { <Icon name={icons.volume_2}/> } else { <Icon name={icons.volume_x}/> }
+        </button>
+        <button class="ghost icon" aria-label="How to play" on.click={@shows_help = true}>
+          <Icon name={icons.circle_question_mark}/>
         </button>
       </div>
     </header>
@@ -76,6 +99,8 @@ view Page() {
     if game.prizewinner is some(winner) {
       <PrizeGiving winner={winner} on.close={game.accept_prize()}/>
     }
+    if @shows_help { <Help on.close={@shows_help = false}/> }
+    <dialog.ConfirmDialog/>
     <toasts.ToastList/>
   </div>
 }

@@ -103,7 +103,14 @@ task clockwork {
   play(:turn)
 }
 
-pub fn wind(is_on: Bool) { @is_wound = is_on }
+pub fn wind(is_on: Bool) { @is_wound = is_on and @booth.has_clockwork }
+
+// A turn that's under way is dropped, so that it doesn't pay into the new booth.
+pub fn start_over() {
+  play.stop()
+  (@tumble, @hand, @latest_here, @is_wound) = (none, none, none, false)
+  @saved.set(Booth())
+}
 
 pub fn accept_prize() { @prizewinner = none }
 
