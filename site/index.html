@@ -6,6 +6,7 @@
   <title>A Penny a Peep</title>
   <meta name="description" content="Run a kaleidoscope booth, where mirrors multiply every shard you buy.">
   <meta name="theme-color" content="#160d1c">
+  <link rel="icon" href="/favicon.svg">
   %SCRIPTS%
   %STYLES%
 </head>

@@ -72,7 +72,7 @@ p, h1, h2, h3, figure { margin: 0 }
 .booth > main {
   display: grid;
   grid-template:
-    "instruments stage counter" auto
+    "chamber stage counter" auto
     "takings stage counter" 1fr / 18rem minmax(0, 1fr) 25.5rem;
   gap: 0.7rem 1.4rem;
   align-items: start;
@@ -82,7 +82,7 @@ p, h1, h2, h3, figure { margin: 0 }
 .stage { grid-area: stage }
 .counter { grid-area: counter }
 .takings { grid-area: takings }
-.instruments { grid-area: instruments; display: grid; gap: 0.7rem }
+.chamber { grid-area: chamber }
 
 .panel { display: grid; gap: 0.5rem; padding: 0.65rem 0.8rem 0.8rem; border: 1px solid var(--seam); border-radius: var(--radius); background: var(--panel) }
 .panel h2, .panel h3 { display: flex; justify-content: space-between; align-items: baseline; gap: 1rem; color: var(--brass); font-size: 1.05rem }
@@ -98,3 +98,31 @@ p, h1, h2, h3, figure { margin: 0 }
 .counter [role="tabpanel"] { margin: 0; padding: 0.1rem 0 0 }
 
 .tools { display: flex; gap: 0.2rem }
+
+/* On a tablet the ticket stays beside the view, and the counter goes below it. */
+@media (max-width: 70rem) {
+  .booth > main {
+    grid-template:
+      "stage chamber" auto
+      "stage takings" 1fr
+      "counter counter" auto / minmax(0, 1fr) 18rem;
+  }
+
+  .marquee { flex-wrap: wrap; column-gap: 1.2rem }
+}
+
+@media (max-width: 44rem) {
+  .booth > main { grid-template: "stage" "takings" "counter" "chamber" / minmax(0, 1fr) }
+  .marquee, .booth > main { padding-inline: 0.7rem }
+  .marquee { display: grid; grid-template: "title tools" "renown purse" / 1fr auto; gap: 0.2rem 0.6rem }
+  .marquee h1 { grid-area: title; font-size: 1.8rem }
+  .tools { grid-area: tools; justify-content: end }
+  .renown { grid-area: renown }
+  .purse { grid-area: purse }
+
+  /* The title scrolls away, and the purse stays in sight of the shop. */
+  .marquee { position: sticky; top: -2.4rem; z-index: 5; margin-bottom: 0.3rem; padding-bottom: 0.4rem; background: var(--night) }
+
+  /* Tickets differ in length, and the clockwork mustn't move the shop from under a finger. */
+  .takings.steady { min-height: 31rem }
+}

@@ -4,6 +4,7 @@ import widgets/dialog
 import widgets/shortcuts
 import widgets/tabs
 import widgets/toasts
+import widgets/tooltips
 import ./chimes
 import ./game
 import ./keys { Shortcut }
@@ -12,7 +13,6 @@ import ./views/chamber { Chamber }
 import ./views/eyepiece { Eyepiece }
 import ./views/gallery { Gallery }
 import ./views/help { Help }
-import ./views/lately { SeenLately }
 import ./views/ledger { Ledger }
 import ./views/renown { PrizeGiving, Renown }
 import ./views/shop { Shop }
@@ -67,13 +67,10 @@ view Page() {
     </header>
     <main>
       <Eyepiece/>
-      <div class="takings">
+      <div class="takings" class.steady={game.is_wound}>
         if game.booth.last_peep is some(peep) { <Ticket peep={peep}/> } else { <Handbill/> }
       </div>
-      <div class="instruments">
-        <Chamber marked={@marked}/>
-        <SeenLately memory={game.booth.memory}/>
-      </div>
+      <Chamber marked={@marked}/>
       <div class="panel counter">
         <tabs.Tabs
           id="counter"
@@ -102,5 +99,6 @@ view Page() {
     if @shows_help { <Help on.close={@shows_help = false}/> }
     <dialog.ConfirmDialog/>
     <toasts.ToastList/>
+    <tooltips.Tooltips/>
   </div>
 }

@@ -1,5 +1,5 @@
-import test_tabs { role, wait }
-import ./helpers { booth_with, open_booth, purse, saved_booth, turn }
+import test_tabs { css, role, wait }
+import ./helpers { booth_with, grown_booth, open_booth, purse, saved_booth, turn }
 import ./rules/booth { Booth }
 
 with test_tabs
@@ -58,4 +58,19 @@ test "the clockwork earns nothing while the tab is hidden" {
   expect saved_booth(tab).peep_count == 0
   wait(2s)
   expect saved_booth(tab).peep_count == 1
+}
+
+test "every part of the counter fits a phone, a tablet and a laptop" {
+  set_time_limit(2m)
+  tab = open_booth(grown_booth([:cobalt, :violet, :ruby], :twenty_four, :arc, 30))
+  for width in [360, 820, 1280] {
+    tab.resize(width, 800)
+    for part in ["Shards", "Album", "Shop"] {
+      tab.click(part)
+      expect not tab.overflows_horizontally(css(".marquee, .counter, .ticket, .records, .tile"))
+      box = tab.bounding_box(css(".counter"))
+      expect box.x + box.width <= F64(width)
+      expect not box.overlaps(tab.bounding_box(css(".barrel")))
+    }
+  }
 }

@@ -1,8 +1,8 @@
-.stage { display: grid; justify-items: center; gap: 0.9rem }
+.stage { display: grid; justify-items: center; gap: 0.7rem }
 
 .barrel {
   position: relative;
-  width: min(100%, max(20rem, 100dvh - 15.5rem), 44rem);
+  width: min(100%, max(20rem, 100dvh - 15.8rem), 44rem);
   aspect-ratio: 1;
   border-radius: 50%;
   background: var(--brass-ring);
@@ -40,7 +40,7 @@
   pointer-events: none;
 }
 
-.controls { position: relative; display: flex; flex-wrap: wrap; justify-content: center; align-items: center; gap: 0.6rem }
+.controls { position: relative; display: flex; flex-wrap: wrap; justify-content: center; align-items: center; gap: 0.6rem; margin-top: 0.3rem }
 .controls button { min-height: 2.9rem; padding-inline: 1.3rem; border-radius: 2rem; font: 600 1.1rem var(--font-heading) }
 .controls.busy button { filter: saturate(0.7) brightness(0.85) }
 

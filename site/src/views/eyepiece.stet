@@ -3,6 +3,7 @@ import icons { Icon }
 import extra/gestures
 import ../game
 import ../money { money }
+import ./lately { SeenLately }
 import ./picture { Picture }
 import ./swatches { Swatch }
 
@@ -13,7 +14,9 @@ pub view Eyepiece() {
     <Barrel/>
     <div class="controls" class.busy={game.is_turning}>
       <button class="turn" on.click={game.play(:turn)}><Icon name={icons.rotate_cw}/>"Turn"</button>
-      <button on.click={game.play(:nudge)}>"Nudge"</button>
+      <button data-tip="Shift the shards a little" data-tip-keys="N" on.click={game.play(:nudge)}>
+        "Nudge"
+      </button>
       if game.booth.has_clockwork {
         <label class="clockwork">
           <input
@@ -30,6 +33,7 @@ pub view Eyepiece() {
       "Next in line: " <b>{@viewer.label}</b> ", fond of "
       <Swatch color={@viewer.favorite}/> " {@viewer.favorite.name}"
     </p>
+    <SeenLately memory={game.booth.memory}/>
     <p class="sr-only" role="status">
       if game.latest_here is some(peep) { "{peep.viewer.label} paid {money(peep.paid())}." }
     </p>
@@ -61,7 +65,8 @@ view Barrel() {
     <div class="lens">
       <Picture scene={game.scene} size={640} label="The view through the eyepiece"/>
     </div>
-    if game.latest_here is some(peep) {
+    // The payment comes off the barrel if the view is changed in the shop or the ledger.
+    if game.latest_here is some(peep) and peep.scene == game.booth.scene() {
       <p class="coin" key={peep.number} aria-hidden="true">
         <b>"+{money(peep.paid())}"</b>
         if game.booth.album.page_of(peep.number) == 1 { <small>"Best yet"</small> }

@@ -3,8 +3,8 @@ import ../rules/pattern { Memory, memory_span }
 import ./swatches { PatternBadge }
 
 pub view SeenLately(memory: Memory) {
-  <section class="panel lately">
-    <h2>"Seen lately " <small>"Repeats earn less"</small></h2>
+  <section class="lately">
+    <h2>"Seen lately"</h2>
     <ol>
       for i, pattern in memory.patterns.reversed() key i {
         <li class.repeated={pattern == memory.patterns.last() and memory.times_seen(pattern) > 1}>

@@ -10,7 +10,7 @@ import ../rules/glass { Glass }
 import ./swatches { ShardIcon }
 
 // A shard that has had no peeps yet has no averages.
-data Entry { id: Int, glass: Glass, seen: Int?, mud: Int?, adds: Int?, earned: Int }
+data Entry { id: Int, glass: Glass, name: Text, seen: Int?, mud: Int?, adds: Int?, earned: Int }
 Entry is fields.Fields
 
 fn entry_for(shard: Shard) -> Entry {
@@ -19,6 +19,7 @@ fn entry_for(shard: Shard) -> Entry {
   Entry {
     id: shard.piece.id,
     glass: shard.piece.glass,
+    name: shard.piece.glass.label(),
     seen: if is_tried { record.seen_percent() } else { none },
     mud: if is_tried { record.mud_percent() } else { none },
     adds: if is_tried { record.gain_tenths() } else { none },
@@ -33,8 +34,12 @@ fn full_name(id: Int, glass: Glass) -> Text { "{glass.label()} no. {id}" }
 pub view Ledger(on.point: Int?) {
   live entries = game.booth.shards.filter(shard => shard.is_in_chamber).map(entry_for)
   live columns = [
-    column("id", "Shard"), column("seen", "Seen"), column("mud", "Mud"), column("adds", "Adds"),
-    column("earned", "Earned"), actions_column("Set aside", width: 48),
+    column("name", "Shard", cell_class: "wrap"),
+    column("seen", "Seen"),
+    column("mud", "Mud"),
+    column("adds", "Adds"),
+    column("earned", "Earned"),
+    actions_column("Set aside", width: 48),
   ]
   live table = data_table.table(@entries, entry => "{entry.id}", @columns)
 
@@ -65,8 +70,8 @@ pub view Ledger(on.point: Int?) {
 
 view Cell(entry: Entry, field: Text) {
   match field {
-    "id" => <span class="name">
-      <ShardIcon glass={entry.glass} id={entry.id}/>{entry.glass.label()}
+    "name" => <span class="name">
+      <ShardIcon glass={entry.glass} id={entry.id}/>{entry.name}
     </span>
     "seen" => "{percent(entry.seen)}"
     "mud" => "{percent(entry.mud)}"
@@ -74,7 +79,7 @@ view Cell(entry: Entry, field: Text) {
     "earned" => "{money(entry.earned)}"
     else => <button
       class="ghost icon small"
-      title="Set aside in the drawer"
+      data-tip="Set aside in the drawer"
       aria-label="Set aside {full_name(entry.id, entry.glass)}"
       disabled={not game.booth.can_set_aside(entry.id)}
       on.click={game.set_aside(entry.id)}

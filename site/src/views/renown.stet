@@ -13,7 +13,7 @@ pub view Renown() {
     <Icon name={icons.award}/>
     <b>{game.standing.label}</b>
     if game.standing.next() is some(next) {
-      <small>"Take {money(next.least_pay)} in one peep to be {next.label}"</small>
+      <small>"Next: {next.label}, for a {money(next.least_pay)} peep"</small>
       <progress aria-label="Best peep so far" max={next.least_pay} value={best}></progress>
     } else {
       <small>"Your best peep took {money(best)}"</small>

@@ -14,7 +14,7 @@ fn nudge(tab: BrowserTab) {
 
 test "a new booth is told what to aim for" {
   tab = open_booth(Booth())
-  expect tab.texts(css(".renown")) == ["Curiosity Take 25¢ in one peep to be Sideshow"]
+  expect tab.texts(css(".renown")) == ["Curiosity Next: Sideshow, for a 25¢ peep"]
 }
 
 test "a good peep raises the booth's standing, and a poorer one doesn't lower it" {
@@ -24,8 +24,9 @@ test "a good peep raises the booth's standing, and a poorer one doesn't lower it
   expect tab.is_visible("Best yet")
   tab.click("Shards")
   tab.click("Set aside Ruby gem no. 0")
+  expect tab.count(css(".coin")) == 0
   nudge(tab)
-  expect tab.texts(css(".renown")) == ["Sideshow Take $1.00 in one peep to be Crowd-pleaser"]
+  expect tab.texts(css(".renown")) == ["Sideshow Next: Crowd-pleaser, for a $1.00 peep"]
   expect not tab.is_visible("Best yet")
 }
 

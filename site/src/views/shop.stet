@@ -19,7 +19,7 @@ pub view Shop() {
       </div>
     </section>
     <section>
-      <h3>"Lamps " <small>"Glass piled deeper than this is mud"</small></h3>
+      <h3>"Lamps " <small>"Piles too deep for yours turn to mud"</small></h3>
       <div class="shelf lamps">
         for lamp in Lamp.all { <LampTile lamp={lamp}/> }
       </div>
@@ -29,7 +29,7 @@ pub view Shop() {
         <ForSale ware={:clockwork} name="a clockwork crank">
           <Icon name={icons.cog}/>
           <b>"Clockwork crank"</b>
-          <small>"Turns the tube while you shop"</small>
+          <small>"Turns the tube for you"</small>
         </ForSale>
       </div>
     }
