@@ -30,7 +30,7 @@ body { background: var(--night) }
 
   /* The corners of the barrel's box stick out as it turns. */
   overflow: clip;
-  background: radial-gradient(60rem 40rem at 45% 45%, #34193a, transparent) fixed, var(--night);
+  background: radial-gradient(60rem 40rem at 45% 24rem, #34193a, transparent), var(--night);
   color: var(--cream);
 }
 

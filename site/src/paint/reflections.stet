@@ -9,7 +9,7 @@ import ./shards { outline, paint_chamber_floor, paint_glass }
 
 const length = F64(wedge_length)
 
-// The wedge's point is this many pixels above the bottom of the canvas that it's painted on.
+// The wedge has this many spare pixels below its point, and on each side.
 const margin = 8.0
 
 // Fills a square canvas with the view. The wedge is painted on `scratch` first.
@@ -43,7 +43,8 @@ fn paint_lamplight(pen: CanvasRenderingContext2D, scene: Scene, radius: F64) {
 }
 
 fn paint_wedge(scratch: HTMLCanvasElement, scene: Scene, radius: F64) {
-  side = (radius * 0.6).ceil() * 2.0
+  // It's copied once for each sector, so it's no wider than the wedge needs.
+  side = (radius * (scene.mirrors.radians() / 2.0).sin() + margin).ceil() * 2.0
   if F64(scratch.width) != side {
     scratch.width = side
     scratch.height = radius.ceil() + margin

@@ -5,8 +5,8 @@ import ../rules/glass { Piece }
 import ../rules/point { Point }
 import ../rules/sight { Scene, pane }
 import ../rules/tumble { chamber_center, chamber_radius }
-import ./regions { Region, overlaps }
-import ./shades { blend_of, mud, shade_of }
+import ./regions { overlaps }
+import ./shades { Shade, blend_of, mud, shade_of }
 
 // The floor is engraved with faint circles, which the mirrors weave into a rosette.
 pub fn paint_chamber_floor(pen: CanvasRenderingContext2D) {
@@ -26,9 +26,12 @@ pub fn paint_glass(pen: CanvasRenderingContext2D, scene: Scene, window: [Point])
   pen.line_join = :round
   for piece in scene.pieces { paint_halo(pen, piece) }
   for piece in scene.pieces { paint_body(pen, piece) }
-  for region in regions { paint_blend(pen, region) }
+  for look, cells in regions {
+    if look is :blend(colors) { fill_cells(pen, cells, blend_of(colors)) }
+  }
+
   for piece in scene.pieces { paint_surface(pen, piece) }
-  paint_mud(pen, regions.filter(region => region.tint == :mud))
+  if regions.get(:mud) is some(cells) { fill_cells(pen, cells, mud) }
   for piece in scene.pieces { paint_edge(pen, piece) }
 }
 
@@ -74,12 +77,6 @@ fn paint_body(pen: CanvasRenderingContext2D, piece: Piece) {
   fill_polygon(pen, piece.corners())
 }
 
-fn paint_blend(pen: CanvasRenderingContext2D, region: Region) {
-  :blend(colors) = region.tint else return
-  pen.fill_style = blend_of(colors).css()
-  fill_polygon(pen, region.corners)
-}
-
 // A flat top, a bevel that catches the light as the shard turns, and a few bubbles.
 fn paint_surface(pen: CanvasRenderingContext2D, piece: Piece) {
   corners = piece.corners()
@@ -111,9 +108,12 @@ fn paint_bubbles(pen: CanvasRenderingContext2D, piece: Piece) {
   }
 }
 
-fn paint_mud(pen: CanvasRenderingContext2D, regions: [Region]) {
-  pen.fill_style = mud.css()
-  for region in regions { fill_polygon(pen, region.corners) }
+// Cells that are filled as one path have no hairlines between them.
+fn fill_cells(pen: CanvasRenderingContext2D, cells: [List<Point>], shade: Shade) {
+  pen.fill_style = shade.css()
+  pen.begin_path()
+  for cell in cells { outline(pen, cell) }
+  pen.fill()
 }
 
 fn paint_edge(pen: CanvasRenderingContext2D, piece: Piece) {

@@ -28,10 +28,14 @@ pub data Sight { patches: List<Patch>, mirrors: Mirrors, lamp: Lamp }
 // How a stack of glass looks. A blend's colors are in the order of the table of colors.
 pub type Tint = dark | clear(Color) | blend(List<Color>) | mud
 
+pub fn is_mud(layers: [Layer], lamp: Lamp) -> Bool {
+  layers.sum(layer => layer.color.depth) > lamp.strength
+}
+
 pub fn tint(layers: [Layer], lamp: Lamp) -> Tint {
   claim (result == :mud) == (layers.sum(layer => layer.color.depth) > lamp.strength)
 
-  if layers.sum(layer => layer.color.depth) > lamp.strength { return :mud }
+  if is_mud(layers, lamp) { return :mud }
   colors = Color.all.filter(color => layers.any(layer => layer.color == color))
   match colors {
     [] => :dark

@@ -21,6 +21,7 @@
   border-radius: 50%;
   background: repeating-conic-gradient(#3a220888 0 0.7deg, transparent 1deg 2.7deg, #3a220888 3deg);
   mask: radial-gradient(closest-side, transparent 95.5%, #000 96%);
+  will-change: rotate;
 }
 
 .lens {
