@@ -74,3 +74,27 @@ test "every part of the counter fits a phone, a tablet and a laptop" {
     }
   }
 }
+
+test "a saved game whose receipt doesn't add up isn't believed" {
+  tab = open_booth(grown_booth([:ruby], :six, :candle, 3))
+  expect purse(tab) != "0¢"
+  forged = (tab.stored(:local, "booth") else "").replace(`"total":`, `"total":9`)
+  tab.store(:local, "booth", forged)
+  tab.reload()
+  expect purse(tab) == "0¢" and tab.is_visible("Step right up!")
+}
+
+test "the game goes on when nothing more can be saved" {
+  tab = open_booth(Booth())
+  tab.set_storage_full(true)
+  turn(tab)
+  turn(tab)
+  expect tab.is_visible("Peep no. 2")
+}
+
+test "no run of random clicks and keys breaks the page" {
+  set_time_limit(3m)
+  tab = open_booth(booth_with(20_000))
+  tab.run_random_steps(60)
+  expect saved_booth(tab).scene().pieces.size > 0
+}

@@ -29,6 +29,10 @@ pub fn Album.new() -> Album { Album {} }
 pub fn Album.offer(edit self, peep: Peep) {
   claim @peeps.size == min(old @peeps.size + 1, album_pages)
 
+  claim every kept in @peeps {
+    any offered in old @peeps + [peep] { identical(kept, offered) }
+  }
+
   // Nothing is left out or thrown away while a peep that paid less is kept.
   claim every left_out in old @peeps + [peep] {
     (any kept in @peeps { identical(kept, left_out) })

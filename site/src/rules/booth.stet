@@ -82,6 +82,10 @@ pub fn Booth.show(edit self, tumble: Tumble) -> Peep {
   )
   claim @memory.patterns.last() == result.pattern
 
+  // The peep goes in the album, unless every one that's there paid as much.
+  claim (any kept in @album.peeps { identical(kept, result) })
+    or every kept in @album.peeps { kept.paid() >= result.paid() }
+
   @shards = @shards.map(shard => Shard { ..shard, piece: tumble.land(shard.piece) })
   scene = @scene()
   sight = scene.sight()

@@ -55,7 +55,8 @@
 
 .controls .turn:hover { background: linear-gradient(#ffedbd, #e8ad45) }
 
-.clockwork { margin: 0 0 0 0.4rem; font: 600 1rem var(--font-heading) }
+.clockwork { align-items: center; margin: 0 0 0 0.4rem; font: 600 1rem var(--font-heading) }
+.clockwork input { margin-block: 0 }
 
 .queue { min-height: 1.5em; color: var(--faded); text-align: center }
 .queue b { color: var(--cream); font-weight: 600 }

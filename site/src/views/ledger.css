@@ -2,7 +2,6 @@
 
 .records { font-size: 0.8rem }
 .records :global(tr) { --row-background: var(--panel) }
-.records :global(.wrap) { min-width: 0; line-height: 1.15 }
 .records :global(:is(th, td)) { height: auto; padding: 0.15rem 0.3rem; font-size: inherit }
 .records :global(tbody tr:hover) { --row-background: var(--tile) }
 
@@ -18,4 +17,5 @@ li .name { flex: 1 }
 /* A phone has no room for the "Seen" column. */
 @media (max-width: 27rem) {
   .records :global(:is(th, td):nth-child(2)) { display: none }
+  .name { line-height: 1.15; white-space: normal }
 }

@@ -34,7 +34,7 @@ fn full_name(id: Int, glass: Glass) -> Text { "{glass.label()} no. {id}" }
 pub view Ledger(on.point: Int?) {
   live entries = game.booth.shards.filter(shard => shard.is_in_chamber).map(entry_for)
   live columns = [
-    column("name", "Shard", cell_class: "wrap"),
+    column("name", "Shard"),
     column("seen", "Seen"),
     column("mud", "Mud"),
     column("adds", "Adds"),
@@ -62,7 +62,9 @@ pub view Ledger(on.point: Int?) {
       <b>"Adds"</b>
       " is how much more a peep's glass is worth with this shard than without it, over "
       "its last {recent_peeps} peeps. If that's " <span class="loss">"below zero"</span>
-      ", it spoils more than it gives. " <b>"Earned"</b> " is its share of all the takings."
+      ", it spoils more than it gives. Prune one at a time, since each changes the rest. "
+      <b>"Earned"</b>
+      " is its share of all the takings."
     </p>
     <Drawer shards={game.booth.shards.filter(shard => not shard.is_in_chamber)}/>
   </div>

@@ -21,16 +21,17 @@ pub view Renown() {
   </div>
 }
 
+// A player may be clicking or pressing Turn as this opens, and that mustn't dismiss it unseen.
 pub view PrizeGiving(winner: Peep, on.close) {
-  <dialog.Dialog class="prize" aria-label="Best in Fair" on.close={on.close()}>
+  <dialog.AlertDialog class="prize" aria-label="Best in Fair" on.close={on.close()}>
     <div class="stack">
-      <h2>"Best in Fair"</h2>
+      <h2 tabindex="-1" autofocus>"Best in Fair"</h2>
       <Picture scene={winner.scene} size={380} label="The winning view"/>
       <p>
         "{winner.viewer.label} paid " <b>{money(winner.paid())}</b> " for this, on peep no. "
         "{winner.number.with_commas()}, and the judges have pinned the blue ribbon to your awning."
       </p>
-      <button class="primary" autofocus on.click={on.close()}>"Keep the booth open"</button>
+      <button class="primary" on.click={on.close()}>"Keep the booth open"</button>
     </div>
-  </dialog.Dialog>
+  </dialog.AlertDialog>
 }

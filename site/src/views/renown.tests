@@ -1,5 +1,5 @@
-import test_tabs { BrowserTab, css, role, wait }
-import ../helpers { booth_of, open_booth }
+import test_tabs { BrowserTab, css, wait }
+import ../helpers { booth_of, open_booth, saved_booth }
 import ../rules/booth { Booth }
 import ../rules/glass { Color, Glass, Piece }
 import ../rules/samples { gem }
@@ -34,10 +34,26 @@ test "the prize is given once, and the game goes on" {
   booth = booth_of(prize_glass(), mirrors: :twenty_four, lamp: :arc)
   tab = open_booth(booth)
   nudge(tab)
-  expect tab.has_text(role(:dialog, "Best in Fair"), "on peep no. 1")
+  tab.press("space")
+  expect tab.has_text(css("dialog"), "on peep no. 1")
   tab.click("Keep the booth open")
   nudge(tab)
-  expect tab.count(role(:dialog)) == 0 and tab.texts(css(".renown b")) == ["Best in Fair"]
+  expect tab.count(css("dialog")) == 0 and tab.texts(css(".renown b")) == ["Best in Fair"]
+}
+
+test "a prize that interrupts a drag doesn't leave the tube following the pointer" {
+  tab = open_booth(booth_of(prize_glass(), mirrors: :twenty_four, lamp: :arc))
+  tab.click("Nudge")
+  tab.point_at(css(".barrel"), 20.0, 250.0)
+  tab.pointer_down()
+  tab.point_at(css(".barrel"), 600.0, 250.0)
+  wait(2s)
+  tab.pointer_up()
+  tab.click("Keep the booth open")
+  tab.point_at(css(".barrel"), 100.0, 250.0)
+  tab.point_at(css(".barrel"), 300.0, 250.0)
+  wait(3s)
+  expect saved_booth(tab).peep_count == 1 and tab.count(css(".controls.busy")) == 0
 }
 
 // Fine glass, which this seed happens to lay out so well that any nudge wins.
