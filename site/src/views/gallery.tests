@@ -54,3 +54,18 @@ test "a print is saved as a PNG" {
   expect print.name == "peep-1.png" and print.body[1..4] == "PNG".bytes
   expect print.body.be32(16) == 1600
 }
+
+test "each thumbnail is of its own view" {
+  var booth = booth_of([gem(0, :ruby, 0.0, 520.0), gem(1, :green, 0.0, 520.0)])
+  booth.set_aside(1)
+  _ = booth.show(Tumble { motion: :nudge, seed: 1 })
+  booth.put_back(1)
+  booth.set_aside(0)
+  _ = booth.show(Tumble { motion: :nudge, seed: 2 })
+  tab = open_booth(booth)
+  tab.click("Album")
+  radius = tab.bounding_box(role(:img, "Peep 1")).width / 2.0
+  ruby = tab.color_at(role(:img, "Peep 1"), radius * 1.52, radius)
+  green = tab.color_at(role(:img, "Peep 2"), radius * 1.52, radius)
+  expect ruby.r > ruby.g + 80 and green.g > green.r + 80
+}

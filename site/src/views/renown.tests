@@ -28,6 +28,8 @@ test "a good peep raises the booth's standing, and a poorer one doesn't lower it
   nudge(tab)
   expect tab.texts(css(".renown")) == ["Sideshow Next: Crowd-pleaser, for a $1.00 peep"]
   expect not tab.is_visible("Best yet")
+  expect tab.value(css("progress")) == "{saved_booth(tab).album.peeps[0].paid()}"
+  expect tab.attribute(css("progress"), "max") == "100"
 }
 
 test "the prize is given once, and the game goes on" {

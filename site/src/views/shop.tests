@@ -63,3 +63,10 @@ test "two tabs that turn and shop at the same time share one purse" {
   expect booth.peep_count == 2 and booth.purse == booth.takings
   expect purse(first) == money(booth.purse) and purse(second) == money(booth.purse)
 }
+
+test "each tile gives the figures that the rules go by" {
+  tab = open_booth(booth_with(0))
+  expect tab.texts(css(".glass .tile"))[5] == "Cobalt Pays 11 · depth 3 $4.00"
+  expect tab.texts(css(".mirrors .tile"))[4] == "16×22.5° +300% $50.00"
+  expect tab.texts(css(".lamps .tile"))[3] == "Limelight Depth 9 +70% $28.00"
+}
