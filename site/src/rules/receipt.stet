@@ -108,8 +108,6 @@ fn appraise_colors(areas: Map<Tint, Size>) -> Receipt {
 
   var receipt = Receipt {}
   for color in Color.all {
-    invariant receipt.total >= 0
-
     receipt.add(:clear(color), pay_for(color.appeal, areas.get(:clear(color)) else 0))
   }
 

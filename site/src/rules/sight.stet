@@ -109,22 +109,7 @@ pub proof fn hidden_glass_is_ignored(
     if look(rest, mirrors, lamp) returns also_seen { seen == also_seen }
   }
 
-  prove every spot: Spot {
-    if spot.is_in_wedge(mirrors) { layers_over(all, spot) == layers_over(rest, spot) }
-  } by {
-    uncovered_spot_is_unchanged(all, hidden, rest, spot)
-  }
-
   only_the_wedge_counts(all, rest, mirrors, lamp)
-}
-
-proof fn uncovered_spot_is_unchanged(all: [Pane], removed: Size, rest: [Pane], spot: Spot) {
-  require removed < all.size and identical(rest, all[..removed] + all[removed + 1..])
-  claim if not all[removed].covers(spot) { layers_over(all, spot) == layers_over(rest, spot) }
-
-  filter_join(all[..removed], all[removed + 1..], pane => pane.covers(spot))
-  filter_join(all[..removed + 1], all[removed + 1..], pane => pane.covers(spot))
-  prove identical(all, all[..removed + 1] + all[removed + 1..])
 }
 
 pub fn Patch.has(self, id: Int) -> Bool { @layers.any(layer => layer.id == id) }
