@@ -38,7 +38,41 @@ pub type Booth {
   // There's always some glass to show.
   claim any shard in @shards { shard.is_in_chamber }
 
+  // Only a peep changes what the crowd remembers, the album, the queue or the books.
+  claim every method except [show] {
+    identical(@memory, old @memory)
+      and identical(@album, old @album)
+      and identical(@last_peep, old @last_peep)
+      and @next_viewer == old @next_viewer
+      and @peep_count == old @peep_count
+      and @takings == old @takings
+  }
+
+  // Money and glass change hands only for a ticket, a purchase or a sale.
+  claim every method except [show, buy, sell] {
+    @purse == old @purse and glass_in(@shards) == glass_in(old @shards)
+  }
+
+  // No run of trades makes a player richer. Only takings do.
+  claim every method {
+    @purse + resale_value(@shards) - @takings
+      <= old @purse + resale_value(old @shards) - old @takings
+  }
+
+  // A fitting that has been paid for is never taken away.
+  claim every method {
+    @lamp.strength >= old @lamp.strength
+      and (@has_clockwork or not old @has_clockwork)
+      and every mirrors in old @owned_mirrors { @owned_mirrors.has(mirrors) }
+  }
+
 pub Booth is Json
+
+spec fn glass_in(shards: [Shard]) -> [Glass] { shards.map(shard => shard.piece.glass) }
+
+spec fn resale_value(shards: [Shard]) -> Int {
+  shards.sum(shard => shard.piece.glass.resale_price())
+}
 
 // Three bits of bottle glass, laid out so that the first view is a good one.
 pub fn Booth.new() -> Booth {
@@ -222,10 +256,6 @@ pub fn Booth.sell(edit self, id: Int) {
   if @shards[at].is_in_chamber { return }
   sold = @shards.remove(at)
   @purse += sold.piece.glass.resale_price()
-}
-
-spec fn resale_value(shards: [Shard]) -> Int {
-  shards.sum(shard => shard.piece.glass.resale_price())
 }
 
 fn Booth.position_of(self, id: Int) -> Int? { @shards.find_where(shard => shard.piece.id == id) }
