@@ -38,6 +38,13 @@ pub type Booth {
   // There's always some glass to show.
   claim any shard in @shards { shard.is_in_chamber }
 
+  // A number names one shard, and a new shard's number is one that no other has.
+  // allow(slow-guard): A booth has only 24 shards.
+  claim every later in 0..@shards.size {
+    @shards[later].piece.id < @next_id
+      and every earlier in 0..later { @shards[earlier].piece.id != @shards[later].piece.id }
+  }
+
   // Only a peep changes what the crowd remembers, the album, the queue or the books.
   claim every method except [show] {
     identical(@memory, old @memory)
@@ -230,6 +237,9 @@ fn dropped_in_view(id: Int, glass: Glass) -> Shard {
 
 // Mirrors that have been bought can be swapped for nothing.
 pub fn Booth.fit_mirrors(edit self, mirrors: Mirrors) {
+  claim @mirrors == if old @owned_mirrors.has(mirrors) { mirrors } else { old @mirrors }
+  claim identical(self, Booth { ..old self, mirrors: @mirrors })
+
   if @owned_mirrors.has(mirrors) { @mirrors = mirrors }
 }
 
@@ -239,18 +249,44 @@ pub fn Booth.can_set_aside(self, id: Int) -> Bool {
 
 // Moves a shard from the chamber to the drawer.
 pub fn Booth.set_aside(edit self, id: Int) {
+  spec leaves_glass = any other in old @shards { other.is_in_chamber and other.piece.id != id }
+  claim identical(@shards, if leaves_glass { moved(old @shards, id, false) } else { old @shards })
+  claim identical(self, Booth { ..old self, shards: @shards })
+
   at = @position_of(id) else return
   if @can_set_aside(id) { @shards[at].is_in_chamber = false }
 }
 
 pub fn Booth.put_back(edit self, id: Int) {
+  claim identical(@shards, moved(old @shards, id, true))
+  claim identical(self, Booth { ..old self, shards: @shards })
+
   at = @position_of(id) else return
   @shards[at].is_in_chamber = true
+}
+
+// The same shards with the same records, but with one of them in the chamber or in the drawer.
+spec fn moved(shards: [Shard], id: Int, is_in_chamber: Bool) -> [Shard] {
+  shards.map(shard => if shard.piece.id == id { Shard { ..shard, is_in_chamber } } else { shard })
 }
 
 // Only a shard that's in the drawer can be sold.
 pub fn Booth.sell(edit self, id: Int) {
   claim @purse + resale_value(@shards) == old @purse + resale_value(old @shards)
+
+  // The shard that was asked for goes, for half of its price, and the others stay as they were.
+  claim every i, shard in old @shards {
+    if shard.piece.id == id and not shard.is_in_chamber {
+      identical(@shards, (old @shards)[..i] + (old @shards)[i + 1..])
+        and @purse == old @purse + shard.piece.glass.price() / 2
+    }
+  }
+
+  claim if not any shard in old @shards { shard.piece.id == id and not shard.is_in_chamber } {
+    identical(self, old self)
+  }
+
+  claim identical(self, Booth { ..old self, purse: @purse, shards: @shards })
 
   at = @position_of(id) else return
   if @shards[at].is_in_chamber { return }

@@ -96,3 +96,27 @@ test "a shard is sold only from the drawer, only once, and its number isn't used
   booth.buy(:glass(Glass { color: :aqua, cut: :gem }))
   expect ids_in_chamber(booth) == [2, 4]
 }
+
+test "selling the second of two shards in the drawer leaves the first" {
+  var booth = Booth()
+  for id in [1, 3] { booth.set_aside(id) }
+  booth.sell(3)
+  expect booth.purse == 9 and booth.shards.map(shard => shard.piece.id) == [1, 2]
+}
+
+test "a shard that has been sold can't be put back or set aside" {
+  var booth = Booth()
+  booth.set_aside(2)
+  booth.sell(2)
+  before = copy booth
+  booth.put_back(2)
+  booth.set_aside(2)
+  expect booth == before
+}
+
+test "a saved game is refused if a number could come to name two shards" {
+  saved = json.encode(Booth())
+  expect json.try_decode<Booth>(saved) == Booth()
+  expect json.try_decode<Booth>(saved.replace(`"id":3`, `"id":2`)) is none
+  expect json.try_decode<Booth>(saved.replace(`"next_id":4`, `"next_id":3`)) is none
+}
