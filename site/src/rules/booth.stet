@@ -201,13 +201,26 @@ pub fn Booth.buy(edit self, ware: Ware) -> ignorable Bool {
   claim result == (old @has_use_for(ware) and ware.price() <= old @purse)
   claim if result { @purse == old @purse - ware.price() } else { identical(self, old self) }
 
-  // Whoever pays gets what they paid for.
+  // Whoever has the money is served, unless they'd pay for no room or for nothing better.
+  claim if ware.price() <= old @purse {
+    result == match ware {
+      :glass(_) => old @shards.size < most_shards
+      :mirrors(mirrors) => not (old @owned_mirrors).has(mirrors)
+      :lamp(lamp) => lamp.strength > old @lamp.strength
+      :clockwork => not old @has_clockwork
+    }
+  }
+
+  // Whoever pays gets what they paid for, and the rest of the booth is as it was.
   claim if result {
+    paid_up = Booth { ..old self, purse: @purse }
     match ware {
-      :glass(glass) => @shards.size == old @shards.size + 1 and @shards.last()?.piece.glass == glass
-      :mirrors(mirrors) => @mirrors == mirrors
-      :lamp(lamp) => @lamp == lamp
-      :clockwork => @has_clockwork
+      :glass(glass) => is_one_more(@shards, old @shards, glass)
+        and identical(self, Booth { ..paid_up, shards: @shards, next_id: @next_id })
+      :mirrors(mirrors) => @owned_mirrors == old @owned_mirrors + [mirrors]
+        and identical(self, Booth { ..paid_up, mirrors, owned_mirrors: @owned_mirrors })
+      :lamp(lamp) => identical(self, Booth { ..paid_up, lamp })
+      :clockwork => identical(self, Booth { ..paid_up, has_clockwork: true })
     }
   }
 
@@ -227,6 +240,15 @@ pub fn Booth.buy(edit self, ware: Ware) -> ignorable Bool {
   }
 
   true
+}
+
+// Whether a shard of this glass has been added to the chamber, with a clean record.
+spec fn is_one_more(after: [Shard], before: [Shard], glass: Glass) -> Bool {
+  added = after.last() else return false
+  identical(after, before + [added])
+    and added.piece.glass == glass
+    and added.is_in_chamber
+    and added.record == Record {}
 }
 
 // A new shard lands in the middle of the wedge, so that its buyer sees it at once.
