@@ -6,12 +6,11 @@ import ./rules/album { Peep }
 import ./rules/booth { Booth, Ware }
 import ./rules/optics { Mirrors }
 import ./rules/sight { Scene }
-import ./rules/standing { Standing }
 import ./rules/tumble { Motion, Tumble }
 
 live saved = storage.slot("booth", Booth())
 pub live booth = @saved.value
-pub live standing = Standing.for_pay(@booth.album.best_pay())
+pub live standing = @booth.standing()
 
 // A tumble changes nothing in the booth until it comes to rest. So a reload in mid-turn can't lose
 // a payment or make one twice.

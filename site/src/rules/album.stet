@@ -39,12 +39,34 @@ pub fn Album.offer(edit self, peep: Peep) {
       or every kept in @peeps { kept.paid() >= left_out.paid() }
   }
 
+  claim identical(@peeps, filed(old @peeps, peep))
+
+  // While there's a blank page, nothing is lost. And no page ever shows a poorer peep than it did.
+  claim if old @peeps.size < album_pages { is_permutation(@peeps, old @peeps + [peep]) }
+  claim every page, was in old @peeps { @peeps[page].paid() >= was.paid() }
+
   at = @peeps.find_where(kept => kept.paid() < peep.paid()) else @peeps.size
   @peeps.insert(at, peep)
   @peeps.truncate(album_pages)
 }
 
-pub fn Album.best_pay(self) -> Int { @peeps.first()?.paid() else 0 }
+// The pages once a peep has gone in behind all those that paid as much, and any tenth has dropped
+// off.
+pub spec fn filed(peeps: [Peep], peep: Peep) -> [Peep] {
+  ahead = peeps.count(kept => kept.paid() >= peep.paid())
+  (peeps[..ahead] + [peep] + peeps[ahead..])[..min(peeps.size + 1, album_pages)]
+}
+
+pub fn Album.best_pay(self) -> Int {
+  claim every kept in @peeps { kept.paid() <= result }
+  claim if @peeps.is_empty() {
+    result == 0
+  } else {
+    any kept in @peeps { kept.paid() == result }
+  }
+
+  @peeps.first()?.paid() else 0
+}
 
 // The first page is number 1.
 pub fn Album.page_of(self, number: Int) -> Int? {

@@ -1,13 +1,14 @@
 // The whole of a game: what the player owns, and every way in which that can change.
 import json { Json }
-import ./album { Album, Peep }
+import ./album { Album, Peep, filed }
 import ./credit { Record, credit_shards }
 import ./glass { Color, Cut, Glass, Piece }
 import ./optics { Lamp, Mirrors }
-import ./pattern { Memory, pattern_of }
+import ./pattern { Memory, latest, pattern_of }
 import ./point { Point }
 import ./receipt { charge, door_price }
 import ./sight { Scene, Sight }
+import ./standing { Standing }
 import ./tumble { Tumble }
 import ./viewer { Viewer }
 
@@ -66,6 +67,9 @@ pub type Booth {
       <= old @purse + resale_value(old @shards) - old @takings
   }
 
+  // The booth's standing never falls.
+  claim every method { Int(@standing()) >= Int(old @standing()) }
+
   // A fitting that has been paid for is never taken away.
   claim every method {
     @lamp.strength >= old @lamp.strength
@@ -100,6 +104,8 @@ pub fn Booth.scene(self) -> Scene {
   Scene { pieces: in_chamber(@shards), mirrors: @mirrors, lamp: @lamp }
 }
 
+pub fn Booth.standing(self) -> Standing { Standing.for_pay(@album.best_pay()) }
+
 fn in_chamber(shards: [Shard]) -> List<Piece> {
   shards.filter(shard => shard.is_in_chamber).map(shard => shard.piece)
 }
@@ -119,13 +125,30 @@ pub fn Booth.show(edit self, tumble: Tumble) -> Peep {
   claim result.receipt == charge(
     result.scene.sight(),
     (old @next_viewer).favorite,
-    (old @memory).times_seen(result.pattern),
+    (old @memory.patterns).count(seen => seen == result.pattern),
   )
-  claim @memory.patterns.last() == result.pattern
+  claim @memory.patterns == latest(old @memory.patterns + [result.pattern])
 
   // The peep goes in the album, unless every one that's there paid as much.
   claim (any kept in @album.peeps { identical(kept, result) })
     or every kept in @album.peeps { kept.paid() >= result.paid() }
+
+  // The earlier peeps keep their order, and only the last of a full album can be pushed out.
+  claim identical(@album.peeps, filed(old @album.peeps, result))
+
+  // The viewer who was next in line pays, and the peep takes the next number.
+  claim result.viewer == old @next_viewer and @next_viewer != result.viewer
+  claim result.number == @peep_count == old @peep_count + 1
+
+  // Every shard lands where the tumble puts it, and stays in the chamber or in the drawer.
+  claim @shards.size == old @shards.size and every i, shard in old @shards {
+    identical(@shards[i].piece, tumble.land(shard.piece))
+      and @shards[i].is_in_chamber == shard.is_in_chamber
+  }
+
+  // The fittings stay as they are.
+  claim @mirrors == old @mirrors and @owned_mirrors == old @owned_mirrors
+  claim @lamp == old @lamp and @has_clockwork == old @has_clockwork
 
   @shards = @shards.map(shard => Shard { ..shard, piece: tumble.land(shard.piece) })
   scene = @scene()

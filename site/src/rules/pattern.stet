@@ -50,9 +50,13 @@ pub fn Memory.times_seen(self, pattern: Pattern) -> Size {
 }
 
 pub fn Memory.remember(edit self, pattern: Pattern) {
-  spec forgotten = if old @patterns.size == memory_span { 1 } else { 0 }
-  claim @patterns == (old @patterns)[forgotten..] + [pattern]
+  claim @patterns == latest(old @patterns + [pattern])
 
   if @patterns.size == memory_span { @patterns.remove_range(0, 1) }
   @patterns.push(pattern)
+}
+
+// As many of the newest patterns as the crowd can remember.
+pub spec fn latest(patterns: [Pattern]) -> [Pattern] {
+  patterns[max(patterns.size - memory_span, 0)..]
 }

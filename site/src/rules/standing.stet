@@ -9,6 +9,12 @@ pub table Standing | label: Str         | least_pay: Int {
 }
 
 pub fn Standing.for_pay(best_pay: Int) -> Standing {
+  // It's the highest standing that has been earned.
+  claim result == :curiosity or result.least_pay <= best_pay
+  claim every standing: Standing {
+    if standing.least_pay <= best_pay { Int(standing) <= Int(result) }
+  }
+
   Standing.all.last_where(standing => standing.least_pay <= best_pay) else :curiosity
 }
 
