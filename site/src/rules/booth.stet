@@ -101,6 +101,13 @@ fn bottle_glass(id: Int, color: Color, cut: Cut, at: Point, angle: F64) -> Shard
 }
 
 pub fn Booth.scene(self) -> Scene {
+  // It has the fitted mirrors and lamp, and all the glass but what's in the drawer.
+  claim result.mirrors == @mirrors and result.lamp == @lamp
+  claim result.pieces.size == @shards.count(shard => shard.is_in_chamber)
+  claim every shard in @shards {
+    shard.is_in_chamber == any piece in result.pieces { identical(piece, shard.piece) }
+  }
+
   Scene { pieces: in_chamber(@shards), mirrors: @mirrors, lamp: @lamp }
 }
 
@@ -146,6 +153,13 @@ pub fn Booth.show(edit self, tumble: Tumble) -> Peep {
       and @shards[i].is_in_chamber == shard.is_in_chamber
   }
 
+  // A shard earns nothing from a peep in which it isn't seen.
+  claim every i, shard in old @shards {
+    if not result.scene.sight().shows(shard.piece.id) {
+      @shards[i].record.earned == shard.record.earned
+    }
+  }
+
   // The fittings stay as they are.
   claim @mirrors == old @mirrors and @owned_mirrors == old @owned_mirrors
   claim @lamp == old @lamp and @has_clockwork == old @has_clockwork
@@ -172,6 +186,9 @@ pub fn Booth.show(edit self, tumble: Tumble) -> Peep {
 fn record_credits(edit shards: List<Shard>, sight: Sight, takings: Size) {
   claim differ_only_in_records(shards, old shards)
   claim identical(in_chamber(shards), in_chamber(old shards))
+  claim every i, shard in old shards {
+    if not sight.shows(shard.piece.id) { shards[i].record.earned == shard.record.earned }
+  }
 
   credits = credit_shards(sight, shards.map(shard => shard.piece.id), takings)
   for i, edit shard in shards {

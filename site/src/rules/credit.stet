@@ -17,7 +17,9 @@ pub fn credit_shards(sight: Sight, ids: [Int], takings: Size) -> List<Credit> {
 
   // Glass that isn't seen is credited with nothing.
   claim every i in 0..ids.size {
-    if not sight.shows(ids[i]) { result[i].share == 0 }
+    if not sight.shows(ids[i]) {
+      result[i] == Credit { share: 0, gain: 0, bright_area: 0, mud_area: 0 }
+    }
   }
 
   shares = divide(takings, ids.map(id => merit(sight, id)))

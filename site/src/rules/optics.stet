@@ -54,6 +54,9 @@ pub fn Spot.is_in_wedge(self, mirrors: Mirrors) -> Bool {
 // The spots that a viewer can see.
 pub fn Mirrors.spots(self) -> List<Spot> {
   claim every spot in result { spot.is_in_wedge(self) }
+  claim every spot in grid {
+    if spot.is_in_wedge(self) { result.has(spot) }
+  }
 
   grid.filter(spot => spot.is_in_wedge(self))
 }

@@ -79,6 +79,19 @@ pub proof fn repeats_earn_less(sight: Sight, favorite: Color, repeats: Size, mor
   }
 }
 
+// Nor does a tip make up for it, if the repeat's viewer is fonder of the view than the first was.
+pub proof fn no_viewer_pays_as_much_for_a_repeat(
+  sight: Sight,
+  first_favorite: Color,
+  favorite: Color,
+  repeats: Size,
+) {
+  require repeats > 0
+  claim if charge(sight, favorite, repeats) returns again {
+    if charge(sight, first_favorite, 0) returns first { again.total < first.total }
+  }
+}
+
 // The lines for the glass as this viewer sees it. Each percentage applies to the lines above it.
 fn appraise(sight: Sight, favorite: Color) -> Receipt {
   claim result.total >= 0

@@ -61,6 +61,14 @@ fn ring_of(spot: Spot) -> Ring {
 }
 
 fn layers_over(panes: [Pane], spot: Spot) -> List<Layer> {
+  claim every layer in result {
+    any pane in panes { pane.layer == layer and pane.covers(spot) }
+  }
+
+  claim every pane in panes {
+    if pane.covers(spot) { result.has(pane.layer) }
+  }
+
   panes.filter(pane => pane.covers(spot)).map(pane => pane.layer)
 }
 
@@ -69,6 +77,12 @@ fn stacks_over(panes: [Pane], spots: [Spot]) -> List<Stack> {
 }
 
 fn gather(stacks: [Stack]) -> List<Patch> {
+  claim result.sum(patch => patch.area) == stacks.size
+  claim every patch in result { stacks.has(Stack { ring: patch.ring, layers: patch.layers }) }
+  claim every stack in stacks {
+    any patch in result { patch.layers == stack.layers }
+  }
+
   var areas = Map<Stack, Size>()
   for stack in stacks { areas.get_or_insert(stack, 0) += 1 }
   areas.map((stack, area) => Patch { ring: stack.ring, layers: stack.layers, area })
@@ -78,7 +92,23 @@ pub fn look(panes: [Pane], mirrors: Mirrors, lamp: Lamp) -> Sight {
   Sight { patches: gather(stacks_over(panes, mirrors.spots())), mirrors, lamp }
 }
 
-pub fn Scene.sight(self) -> Sight { look(@pieces.map(pane), @mirrors, @lamp) }
+pub fn Scene.sight(self) -> Sight {
+  claim result.mirrors == @mirrors and result.lamp == @lamp
+
+  // The areas add up to the wedge's.
+  claim result.patches.sum(patch => patch.area) == @mirrors.spots().size
+
+  // Each patch is the glass that lies over some spot in the wedge, and no such glass is missed.
+  claim every patch in result.patches {
+    any spot in @mirrors.spots() { patch.layers == layers_over(@pieces.map(pane), spot) }
+  }
+
+  claim every spot in @mirrors.spots() {
+    any patch in result.patches { patch.layers == layers_over(@pieces.map(pane), spot) }
+  }
+
+  look(@pieces.map(pane), @mirrors, @lamp)
+}
 
 // If two chambers have the same glass at every spot in the wedge, they give the same sight,
 // whatever lies outside it.
@@ -89,6 +119,20 @@ pub proof fn only_the_wedge_counts(one: [Pane], other: [Pane], mirrors: Mirrors,
 
   claim if look(one, mirrors, lamp) returns seen {
     if look(other, mirrors, lamp) returns also_seen { seen == also_seen }
+  }
+}
+
+// The same goes for whole scenes, which are what the booth charges for.
+pub proof fn scenes_differ_only_by_the_wedge(one: Scene, other: Scene) {
+  require one.mirrors == other.mirrors and one.lamp == other.lamp
+  require every spot: Spot {
+    if spot.is_in_wedge(one.mirrors) {
+      layers_over(one.pieces.map(pane), spot) == layers_over(other.pieces.map(pane), spot)
+    }
+  }
+
+  claim if one.sight() returns seen {
+    if other.sight() returns also_seen { seen == also_seen }
   }
 }
 
