@@ -41,14 +41,14 @@ pub fn turn(tab: BrowserTab) {
 
 pub fn purse(tab: BrowserTab) -> Text { tab.texts(css(".purse strong")).join("") }
 
-// A booth whose shards lie exactly here.
+// A booth whose shards lie exactly here, and which owns all the mirrors.
 pub fn booth_of(pieces: [Piece], mirrors: Mirrors = :six, lamp: Lamp = :candle) -> Booth {
   json.decode<Booth>(
     json.fill(
-      `{"shards": ?, "mirrors": ?, "owned_mirrors": [?], "lamp": ?, "next_id": 100}`,
+      `{"shards": ?, "mirrors": ?, "owned_mirrors": ?, "lamp": ?, "next_id": 100}`,
       pieces.map(piece => Shard { piece }),
       mirrors,
-      mirrors,
+      Mirrors.all,
       lamp,
     )
   )

@@ -1,5 +1,6 @@
 import test_tabs { BrowserTab, css, role }
 import ../helpers { booth_of, open_booth }
+import ../rules/optics { Mirrors }
 import ../rules/samples { gem }
 
 with test_tabs
@@ -22,4 +23,15 @@ test "the chamber lights the glass that's in the wedge, and counts it and its mu
   expect redness(tab, 0.0, 780.0) > 200
   expect 70 < redness(tab, 480.0, 300.0) < 110
   expect redness(tab, -480.0, 300.0) < 60
+}
+
+test "the lit wedge is as wide as a sector, for each pair of mirrors" {
+  set_time_limit(2m)
+  mirrors = each(Mirrors.all)
+  half = (180.0 / F64(mirrors.sectors)).to_radians()
+  (x, y) = (800.0 * half.sin(), 800.0 * half.cos())
+  side = each(1.0, -1.0)
+  tab = open_booth(booth_of([gem(0, :ruby, side * x, y)], mirrors: mirrors))
+  expect redness(tab, side * (x - 40.0), y) > 200
+  expect 70 < redness(tab, side * (x + 40.0), y) < 110
 }
