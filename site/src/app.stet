@@ -9,6 +9,7 @@ import ./chimes
 import ./game
 import ./keys { Shortcut }
 import ./money { money }
+import ./rules/booth { Booth }
 import ./views/chamber { Chamber }
 import ./views/eyepiece { Eyepiece }
 import ./views/gallery { Gallery }
@@ -17,6 +18,10 @@ import ./views/ledger { Ledger }
 import ./views/renown { PrizeGiving, Renown }
 import ./views/shop { Shop }
 import ./views/ticket { Handbill, Ticket }
+
+// Apart from the first, a new booth comes only from starting over, once the player has said yes.
+claim before game.start_over() { dialog.confirm returned true }
+claim never uses Booth.new except [game.start_over, game.saved]
 
 table Counter | label: Str {
   shop        | "Shop"

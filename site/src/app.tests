@@ -1,6 +1,9 @@
-import test_tabs { css, role, wait }
-import ./helpers { booth_with, grown_booth, open_booth, purse, saved_booth, turn }
+import test_tabs { BrowserTab, css, role, wait }
+import ./helpers { booth_of, booth_with, grown_booth, open_booth, purse, saved_booth, turn }
 import ./rules/booth { Booth }
+import ./rules/glass { Glass }
+import ./rules/samples { gem }
+import ./rules/tumble { Tumble }
 
 with test_tabs
 
@@ -32,6 +35,69 @@ test "a reload in mid-turn leaves the booth as it was" {
   tab.reload()
   wait(2s)
   expect saved_booth(tab) == Booth()
+}
+
+test "no shopping, pruning or reload makes a repeat fresh, or costs the booth its standing" {
+  set_time_limit(2m)
+  var booth = booth_of([gem(0, :ruby, 0.0, 760.0), gem(1, :green, 500.0, 250.0)])
+  _ = booth.show(Tumble { motion: :nudge, seed: 1 })
+  tab = open_booth(booth)
+  for step in [
+    "Fit 8 reflections", "Fit 6 reflections", "Buy Aqua petal for 20¢", "Shards",
+    "Set aside Aqua petal no. 100", "Sell Aqua petal no. 100", "Set aside Green gem no. 1",
+    "Put back Green gem no. 1",
+  ] {
+    tab.click(step)
+    wait(1s)
+  }
+
+  tab.reload()
+  expect purse(tab) == "44¢" and tab.texts(css(".renown b")) == ["Sideshow"]
+  tab.click("Nudge")
+  wait(1200ms)
+  expect tab.texts(css(".ticket li")).last()?.starts_with("Seen lately pays 1/2") == true
+  tab.click("Album")
+  expect tab.texts(css(".gallery li small")) == ["Peep no. 1", "Peep no. 2"]
+}
+
+// The rules' claims say what each action does, so this checks that a button does that and no more.
+test "each button saves just what its one action gives" {
+  set_time_limit(2m)
+  var booth = booth_with(1000)
+  for seed in 0..3 { _ = booth.show(Tumble { motion: :turn, seed }) }
+  tab = open_booth(booth)
+
+  booth.buy(:mirrors(:eight))
+  expect_click_to_save(tab, "Buy 8 reflections for $1.00", booth)
+  booth.fit_mirrors(:six)
+  expect_click_to_save(tab, "Fit 6 reflections", booth)
+  booth.buy(:lamp(:oil))
+  expect_click_to_save(tab, "Buy Oil lamp for $1.40", booth)
+  booth.buy(:glass(Glass { color: :rose, cut: :petal }))
+  expect_click_to_save(tab, "Buy Rose petal for $1.60", booth)
+
+  expect_click_to_save(tab, "Shards", booth)
+  booth.set_aside(1)
+  expect_click_to_save(tab, "Set aside Green slab no. 1", booth)
+  booth.set_aside(3)
+  expect_click_to_save(tab, "Set aside Aqua sliver no. 3", booth)
+  booth.sell(3)
+  expect_click_to_save(tab, "Sell Aqua sliver no. 3", booth)
+  booth.put_back(1)
+  expect_click_to_save(tab, "Put back Green slab no. 1", booth)
+
+  for look_around in ["Album", "Sound", "Shop"] { expect_click_to_save(tab, look_around, booth) }
+  booth.buy(:clockwork)
+  expect_click_to_save(tab, "Buy a clockwork crank for $2.00", booth)
+  expect_click_to_save(tab, "Clockwork", booth)
+}
+
+fn expect_click_to_save(tab: BrowserTab, button: Str, expected: Booth) {
+  tab.click(button)
+
+  // Without a pause, a press on a button that has just moved here is ignored as a double press.
+  wait(600ms)
+  expect saved_booth(tab) == expected
 }
 
 test "the clockwork turns the tube until it's switched off" {

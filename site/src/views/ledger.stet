@@ -82,6 +82,7 @@ view Cell(entry: Entry, field: Text) {
     else => <button
       class="ghost icon small"
       data-tip="Set aside in the drawer"
+      data-tip-side="left"
       aria-label="Set aside {full_name(entry.id, entry.glass)}"
       disabled={not game.booth.can_set_aside(entry.id)}
       on.click={game.set_aside(entry.id)}

@@ -1,4 +1,4 @@
-import test_tabs { BrowserTab, css, role }
+import test_tabs { BrowserTab, css, role, wait }
 import ../helpers { booth_of, open_booth, purse, saved_booth }
 import ../rules/booth { Booth }
 import ../rules/samples { gem }
@@ -74,4 +74,14 @@ test "pointing at a row outlines its shard in the chamber" {
   expect tab.color_at(chamber, x, y).g > 200
   tab.hover("Turn")
   expect tab.color_at(chamber, x, y).g < 100
+}
+
+test "a row's tooltip doesn't cover the next row's button" {
+  tab = open_booth(Booth())
+  tab.click("Shards")
+  tab.hover("Set aside Green slab no. 1")
+  wait(1s)
+  expect tab.is_visible(role(:tooltip))
+  tab.click("Set aside Amber petal no. 2")
+  expect tab.texts(css(".drawer .name")) == ["Amber petal"]
 }
