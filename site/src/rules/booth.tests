@@ -1,3 +1,5 @@
+import ./model
+import ./pattern { Pattern }
 import ./receipt { Reason }
 
 fn turn(seed: Int) -> Tumble { Tumble { motion: :turn, seed } }
@@ -119,4 +121,73 @@ test "a saved game is refused if a number could come to name two shards" {
   expect json.try_decode<Booth>(saved) == Booth()
   expect json.try_decode<Booth>(saved.replace(`"id":3`, `"id":2`)) is none
   expect json.try_decode<Booth>(saved.replace(`"next_id":4`, `"next_id":3`)) is none
+}
+
+type ShardNumber = Int where 1 <= it <= 8
+
+// Seeds are few, so that views come round again.
+type Step =
+  | turn(seed: Bool)
+  | tumble(Tumble)
+  | buy(Ware)
+  | fit(Mirrors)
+  | set_aside(ShardNumber)
+  | put_back(ShardNumber)
+  | sell(ShardNumber)
+  | reload
+
+type Steps = List<Step> where it.size <= 30
+
+fn expect_tickets_to_match_model(steps: [Step]) {
+  var booth = booth_with(1_000_000), peeps = List<Peep>(), patterns = List<Pattern>()
+  for step in steps {
+    viewer = booth.next_viewer
+    peep = take_step(edit booth, step) else continue
+    covered = model.survey(peep.scene)
+    pattern = model.pattern_for(peep.scene, covered)
+    repeats = patterns[max(patterns.size - 12, 0)..].count(seen => seen == pattern)
+    expect peep.pattern == pattern
+    expect peep.receipt.lines == model.ticket_for(peep.scene, covered, viewer.favorite, repeats)
+    patterns.push(pattern)
+    peeps.push(peep)
+  }
+
+  expect booth.album.peeps == peeps.sorted_by(peep => -peep.paid())[..min(peeps.size, 9)]
+}
+
+// A step that shows a peep returns it.
+fn take_step(edit booth: Booth, step: Step) -> Peep? {
+  match step {
+    :turn(seed) => return booth.show(turn(Int(seed)))
+    :tumble(tumble) => return booth.show(tumble)
+    :buy(ware) => booth.buy(ware)
+    :fit(mirrors) => booth.fit_mirrors(mirrors)
+    :set_aside(id) => booth.set_aside(id)
+    :put_back(id) => booth.put_back(id)
+    :sell(id) => booth.sell(id)
+    :reload => {
+      loaded = json.try_decode<Booth>(json.encode(booth)) else panic("the save can't be read")
+      expect loaded == booth
+      booth = loaded
+    }
+  }
+
+  none
+}
+
+test "whatever a player does, each ticket is the one that a plain model gives" (steps: Steps) {
+  set_time_limit(2m)
+  expect_tickets_to_match_model(steps)
+}
+
+test "so it is in a long game with a full chamber, between each pair of mirrors" {
+  set_time_limit(2m)
+  mirrors = each(Mirrors.all)
+  var steps: List<Step> = [:buy(:mirrors(mirrors)), :buy(:lamp(Lamp.all[Int(mirrors) % 5]))]
+  for i in 0..21 {
+    steps.push(:buy(:glass(Glass { color: Color.all[i % 9], cut: Cut.all[i % 4] })))
+    steps.extend([:tumble(turn(i)), :tumble(Tumble { motion: :nudge, seed: i }), :reload])
+  }
+
+  expect_tickets_to_match_model(steps)
 }
