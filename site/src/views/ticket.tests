@@ -58,3 +58,32 @@ test "the viewer who was next in line is the one who pays" {
     expect tab.texts(css(".ticket h2")) == next and tab.texts(css(".queue b")) != next
   }
 }
+
+test "a refund is listed, so that a ticket for nothing adds up too" {
+  var booth = booth_of([gem(0, :ruby, 500.0, 250.0)])
+  for seed in 1..=2 { _ = booth.show(Tumble { motion: :nudge, seed }) }
+  tab = open_booth(booth)
+  expect tab.texts(css(".ticket li")) == ["A penny a peep 1¢", "Nothing again penny back −1¢"]
+  expect tab.texts(css(".total")) == ["Paid 0¢"] and purse(tab) == "1¢"
+}
+
+test "a ticket with every other kind of line lists them all" {
+  var booth = booth_of(
+    [
+      gem(0, :green, 0.0, 330.0), gem(11, :rose, 0.0, 480.0), gem(22, :ruby, -60.0, 830.0),
+      gem(33, :opal, 60.0, 830.0),
+    ],
+    mirrors: :eight,
+    lamp: :oil,
+  )
+
+  peep = booth.show(Tumble { motion: :nudge, seed: 1 })
+  tab = open_booth(booth)
+  expect tab.texts(css(".ticket li > span")) == [
+    "A penny a peep", "Clear green", "Clear rose", "Clear opal", "Clear ruby", "Overlaps 1 blend",
+    "8 reflections +50%", "Oil lamp +20%", "Mud −14%", "Loves green +25%", "Fresh pattern +25%",
+  ]
+
+  expect tab.texts(css(".ticket li b")).map(cents_in) == peep.receipt.lines.map(line => line.cents)
+  expect tab.texts(css(".total strong")).map(cents_in) == [peep.paid()]
+}
