@@ -51,7 +51,7 @@ pub fn pattern_for(scene: Scene, covered: [Covered]) -> Pattern {
   }
 }
 
-// The cheaper color wins a tie.
+// The color that's first in the shop wins a tie.
 fn leader(ring: [Covered]) -> Color? {
   var best: Color? = none, most = 0
   for color in Color.all {
