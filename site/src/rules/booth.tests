@@ -32,6 +32,18 @@ test "the purse, the shards' records and the album all agree with the receipts" 
   expect json.try_decode<Booth>(json.encode(booth)) == booth
 }
 
+test "what a shard has earned doesn't depend on where it comes in the list" {
+  var booth = Booth(), backward = Booth { ..Booth(), shards: Booth().shards.reversed() }
+  for seed in 0..100 {
+    expect booth.show(turn(seed)).receipt == backward.show(turn(seed)).receipt
+  }
+
+  // Two shards can have the same right to an odd cent, and then one of them has to have it.
+  for i, shard in backward.shards.reversed() {
+    expect (shard.record.earned - booth.shards[i].record.earned).abs() <= 5
+  }
+}
+
 const ruby_gem = Glass { color: :ruby, cut: :gem }
 
 fn booth_with(purse: Size) -> Booth { Booth { ..Booth(), purse } }
