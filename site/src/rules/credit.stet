@@ -22,6 +22,13 @@ pub fn credit_shards(sight: Sight, ids: [Int], takings: Size) -> List<Credit> {
     }
   }
 
+  // A shard that did more is never paid less, wherever it comes in the list.
+  claim every i in 0..ids.size {
+    every j in 0..ids.size {
+      if merit(sight, ids[i]) > merit(sight, ids[j]) { result[i].share >= result[j].share }
+    }
+  }
+
   shares = divide(takings, ids.map(id => merit(sight, id)))
   worth = appraise_glass(sight).total
   List.filled_by(ids.size, i => Credit {
@@ -53,6 +60,15 @@ fn divide(cents: Size, weights: [Size]) -> List<Size> {
   claim if weights.sum() > 0 { result.sum() == cents }
   claim every i in 0..weights.size {
     if weights[i] == 0 { result[i] == 0 }
+  }
+
+  // No cent could be moved from one share to another, and leave them nearer to their exact parts.
+  claim every i in 0..weights.size {
+    every j in 0..weights.size {
+      (cents * weights[i] - result[i] * weights.sum())
+          - (cents * weights[j] - result[j] * weights.sum())
+        <= weights.sum()
+    }
   }
 
   whole = weights.sum()
