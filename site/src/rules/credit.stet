@@ -54,7 +54,8 @@ fn merit(sight: Sight, id: Int) -> Size {
   layer.color.appeal * area_of(sight, id, is_mud: false).isqrt()
 }
 
-// Each share's odd fraction of a cent is carried on to the next, so that none is lost.
+// Each share is rounded down, and the cents that are left go to those that lost most by it. Of
+// two that lost as much, the weightier comes first.
 fn divide(cents: Size, weights: [Size]) -> List<Size> {
   claim result.size == weights.size
   claim if weights.sum() > 0 { result.sum() == cents }
@@ -71,19 +72,41 @@ fn divide(cents: Size, weights: [Size]) -> List<Size> {
     }
   }
 
+  claim every i in 0..weights.size {
+    every j in 0..weights.size {
+      if weights[i] > weights[j] { result[i] >= result[j] }
+    }
+  }
+
   whole = weights.sum()
   if whole == 0 { return List.filled(weights.size, 0) }
-  var shares = List<Size>(), carry = 0
+
+  // What each share is still owed is counted in parts of a cent, of which `whole` make one.
+  var shares = List<Size>(), owed = List<Int>()
   for at, weight in weights {
-    invariant shares.size == at and 0 <= carry < whole
-    invariant shares.sum() * whole + carry == cents * weights[..at].sum()
+    invariant shares.size == at and owed.size == at
+    invariant shares.sum() * whole + owed.sum() == cents * weights[..at].sum()
     invariant every i in 0..at {
-      if weights[i] == 0 { shares[i] == 0 }
+      owed[i] == cents * weights[i] - shares[i] * whole and 0 <= owed[i] < whole
     }
 
-    due = cents * weight + carry
-    shares.push(due / whole)
-    carry = due % whole
+    shares.push(cents * weight / whole)
+    owed.push(cents * weight % whole)
+  }
+
+  while shares.sum() < cents {
+    invariant shares.size == weights.size and owed.size == weights.size
+    invariant shares.sum() <= cents and shares.sum() * whole + owed.sum() == cents * whole
+    invariant every i in 0..weights.size {
+      owed[i] == cents * weights[i] - shares[i] * whole
+        and (weights[i] > 0 or shares[i] == 0)
+        and every other in owed { owed[i] - other <= whole }
+    }
+
+    ranks = List.filled_by(owed.size, i => (owed[i], weights[i]))
+    next = ranks.find_max_by(rank => rank) else panic("there are no shares")
+    shares[next] += 1
+    owed[next] -= whole
   }
 
   shares

@@ -4,7 +4,8 @@ import ./receipt { charge }
 import ./samples { Scattered, scatter, scene_of }
 import ./sight { Layer, Patch }
 
-expect divide(10, [1, 0, 1, 1]) == [3, 0, 3, 4]
+expect divide(10, [1, 0, 1, 1]) == [4, 0, 3, 3]
+expect divide(2, [1, 3]) == [0, 2] and divide(2, [3, 1]) == [2, 0]
 expect divide(0, []) == []
 
 test "a cheap shard that muddies a ruby is blamed for it, and a hidden one for nothing" {
@@ -16,10 +17,10 @@ test "a cheap shard that muddies a ruby is blamed for it, and a hidden one for n
   ]
 
   // Together they're worth 33 + 1, less 48% for mud, which leaves 18. Alone the ruby would be worth
-  // 45, and the green 2. Their merits are 45 × 10 and 2 × 2.
+  // 45, and the green 2. Their merits are 45 × 10 and 2 × 2, so their parts are 22.8 and 0.2.
   expect credit_shards(Sight { patches, mirrors: :six, lamp: :candle }, [0, 1, 2], 23) == [
-    Credit { share: 22, gain: 16, bright_area: 100, mud_area: 96 },
-    Credit { share: 1, gain: -27, bright_area: 4, mud_area: 96 },
+    Credit { share: 23, gain: 16, bright_area: 100, mud_area: 96 },
+    Credit { share: 0, gain: -27, bright_area: 4, mud_area: 96 },
     Credit { share: 0, gain: 0, bright_area: 0, mud_area: 0 },
   ]
 }
