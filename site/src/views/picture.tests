@@ -100,3 +100,10 @@ test "glass outside the wedge isn't drawn, and glass that's too deep is drawn as
   expect color_in_view(tab, 30.0, 400.0) == TestColor { r: 75, g: 62, b: 48, a: 255 }
   for step in 0..24 { expect is_dark(color_in_view(tab, F64(step) * 15.0, 856.0)) }
 }
+
+test "the view reaches its rim on a screen with 1.43 pixels to the page's one" {
+  tab = open_booth(booth_of([gem(0, :ruby, 0.0, 850.0)], mirrors: :ten))
+  tab.resize(1280, 800, pixel_ratio: 1.43)
+  tab.reload()
+  expect is_ruby(color_in_view(tab, 18.0, 850.0))
+}
