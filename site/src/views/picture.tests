@@ -1,16 +1,22 @@
 import math { pi }
-import test_tabs { BrowserTab, TestColor, role }
+import test_tabs { BrowserTab, TestColor, css, role }
 import ../helpers { booth_of, open_booth }
 import ../rules/glass { Piece }
 import ../rules/optics { Mirrors }
 import ../rules/point { Point }
 import ../rules/samples { gem }
+import ../rules/tumble { Tumble }
 
 with test_tabs
 
 // The color at so many degrees clockwise from the top, and so many thousandths of the way out.
-fn color_in_view(tab: BrowserTab, degrees: F64, distance: F64) -> TestColor {
-  view = role(:img, "The view through the eyepiece")
+fn color_in_view(
+  tab: BrowserTab,
+  degrees: F64,
+  distance: F64,
+  label: Str = "The view through the eyepiece",
+) -> TestColor {
+  view = role(:img, label)
   radius = tab.bounding_box(view).width / 2.0
   offset = Point.polar(radius * distance / 1000.0, (degrees - 90.0).to_radians())
   tab.color_at(view, radius + offset.x, radius + offset.y)
@@ -106,4 +112,29 @@ test "the view reaches its rim on a screen with 1.43 pixels to the page's one" {
   tab.resize(1280, 800, pixel_ratio: 1.43)
   tab.reload()
   expect is_ruby(color_in_view(tab, 18.0, 850.0))
+}
+
+// Scaling and zoom multiply, so a screen can have almost any number of pixels to the page's one.
+test "every picture reaches its rim, however dense the screen is" {
+  set_time_limit(3m)
+  mirrors = each(Mirrors.all)
+
+  // A nudge carries this ruby to the middle of the wedge's rim.
+  var booth = booth_of([gem(0, :ruby, 68.0, 843.0)], mirrors: mirrors)
+  _ = booth.show(Tumble { motion: :nudge, seed: 1 })
+  tab = open_booth(booth)
+  for percent in 92..=211 by 17 {
+    tab.resize(1280, 800, pixel_ratio: F64(percent) / 100.0)
+    tab.reload()
+    tab.click("Album")
+    expect_ruby_at_rim(tab, mirrors, "The view through the eyepiece")
+    expect_ruby_at_rim(tab, mirrors, "The view that was paid for")
+    expect_ruby_at_rim(tab, mirrors, "Peep 1")
+    tab.click(css(".gallery button"))
+    expect_ruby_at_rim(tab, mirrors, "Peep 1 at full size")
+  }
+}
+
+fn expect_ruby_at_rim(tab: BrowserTab, mirrors: Mirrors, label: Str) {
+  expect is_ruby(color_in_view(tab, 180.0 / F64(mirrors.sectors), 850.0, label: label))
 }
