@@ -45,15 +45,14 @@ fn paint_lamplight(pen: CanvasRenderingContext2D, scene: Scene, radius: F64) {
 fn paint_wedge(scratch: HTMLCanvasElement, scene: Scene, radius: F64) {
   // It's copied once for each sector, so it's no wider than the wedge needs.
   side = (radius * (scene.mirrors.radians() / 2.0).sin() + margin).ceil() * 2.0
-  if F64(scratch.width) != side {
-    scratch.width = side
-    scratch.height = radius.ceil() + margin
-  }
+  height = radius.ceil() + margin
+  if F64(scratch.width) != side { scratch.width = side }
+  if F64(scratch.height) != height { scratch.height = height }
 
   pen = scratch.get_context("2d") else return
   scale = radius / length
   pen.reset()
-  pen.translate(side / 2.0, F64(scratch.height) - margin)
+  pen.translate(side / 2.0, height - margin)
   pen.scale(scale, -scale)
 
   // Sectors that met exactly would have a hairline between them, so each spills over a little.
