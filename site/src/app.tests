@@ -150,6 +150,22 @@ test "a saved game whose receipt doesn't add up isn't believed" {
   expect purse(tab) == "0¢" and tab.is_visible("Step right up!")
 }
 
+test "the player is told when their saved game can't be read, and it isn't thrown away" {
+  tab = open_booth(grown_booth([:ruby], :six, :candle, 3))
+  expect not warns_of_lost_game(tab)
+  cut_short = (tab.stored(:local, "booth") else "").first_bytes(2000)
+  tab.store(:local, "booth", cut_short)
+  tab.reload()
+  wait(1m)
+  expect warns_of_lost_game(tab)
+  turn(tab)
+  expect not warns_of_lost_game(tab) and tab.stored(:local, "booth.unread") == cut_short
+}
+
+fn warns_of_lost_game(tab: BrowserTab) -> Bool {
+  tab.count(role(:alert), showing: "Your saved game couldn't be read") == 1
+}
+
 test "the game goes on when nothing more can be saved" {
   tab = open_booth(Booth())
   tab.set_storage_full(true)
