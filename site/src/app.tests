@@ -1,3 +1,4 @@
+import json
 import test_tabs { BrowserTab, css, role, wait }
 import ./helpers { booth_of, booth_with, grown_booth, open_booth, purse, saved_booth, turn }
 import ./rules/booth { Booth }
@@ -160,6 +161,34 @@ test "the player is told when their saved game can't be read, and it isn't throw
   expect warns_of_lost_game(tab)
   turn(tab)
   expect not warns_of_lost_game(tab) and tab.stored(:local, "booth.unread") == cut_short
+}
+
+test "a save is either played or reported, whatever is wrong with it and whenever it's found" {
+  set_time_limit(2m)
+  booth = grown_booth([:ruby], :six, :candle, 3)
+  saved = json.encode(booth)
+  tab = open_booth(booth)
+  for text in [
+    "",
+    "null",
+    "[]",
+    saved + "}",
+    saved + " ",
+    saved.replace("ruby", "garnet"),
+    saved.replace(`"total":`, `"total":9`),
+    saved.replace(`"id":2`, `"id":1`),
+    saved.replace(`"purse":`, `"purse":-`),
+    saved.replace(`"purse":`, `"awning":1,"purse":`),
+  ] {
+    is_readable = json.try_decode<Booth>(text) is not none
+    tab.store(:local, "booth", text)
+    expect warns_of_lost_game(tab) != is_readable
+    tab.reload()
+    expect warns_of_lost_game(tab) != is_readable
+    expect (purse(tab) == money(booth.purse)) == is_readable
+    tab.store(:local, "booth", saved)
+    expect not warns_of_lost_game(tab) and purse(tab) == money(booth.purse)
+  }
 }
 
 fn warns_of_lost_game(tab: BrowserTab) -> Bool {
