@@ -69,6 +69,8 @@ p, h1, h2, h3, figure { margin: 0 }
 .purse small { color: var(--faded) }
 .purse strong { color: var(--brass); font: 700 1.8rem/1.1 var(--font-heading); font-variant-numeric: lining-nums tabular-nums }
 
+.booth > .alert { width: fit-content; max-width: calc(100% - 1.4rem); margin: 0 auto 0.8rem }
+
 .booth > main {
   display: grid;
   grid-template:

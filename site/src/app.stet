@@ -70,6 +70,12 @@ view Page() {
         </button>
       </div>
     </header>
+    if game.is_save_unreadable {
+      <p class="alert warning" role="alert">
+        "Your saved game couldn't be read, so this is a new booth. If you play on, it takes the old "
+        "one's place."
+      </p>
+    }
     <main>
       <Eyepiece/>
       <div class="takings" class.steady={game.is_wound}>

@@ -10,6 +10,7 @@ import ./rules/tumble { Motion, Tumble }
 
 live saved = storage.slot("booth", Booth())
 pub live booth = @saved.value
+pub live is_save_unreadable = @saved.is_unreadable
 pub live standing = @booth.standing()
 
 // A tumble changes nothing in the booth until it comes to rest. So a reload in mid-turn can't lose
