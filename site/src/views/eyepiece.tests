@@ -64,3 +64,21 @@ test "with reduced motion, the view stands still until the turn is over" {
   wait(1s)
   expect glimpse(tab) != at_rest
 }
+
+// On a phone the glass fills the first screen, so that's where a finger lands to scroll or zoom.
+fn open_on_phone() -> BrowserTab {
+  tab = open_booth(Booth())
+  tab.resize(390, 800)
+  tab
+}
+
+test "scrolling from the glass leaves the view as it is" {
+  tab = open_on_phone()
+  top = tab.bounding_box(css(".barrel")).y
+  tab.finger_down(css(".barrel"), 180.0, 300.0)
+  tab.finger_move(css(".barrel"), 180.0, 150.0)
+  tab.finger_up()
+  wait(3s)
+  expect tab.bounding_box(css(".barrel")).y < top
+  expect saved_booth(tab) == Booth()
+}
