@@ -1,6 +1,7 @@
 import test_tabs { BrowserTab, TestColor, css, role, wait }
 import ../helpers { open_booth, saved_booth }
 import ../rules/booth { Booth }
+import ../rules/point { Point }
 
 with test_tabs
 
@@ -81,4 +82,41 @@ test "scrolling from the glass leaves the view as it is" {
   wait(3s)
   expect tab.bounding_box(css(".barrel")).y < top
   expect saved_booth(tab) == Booth()
+}
+
+test "a swipe turns the tube if it's sideways, and never if the browser takes it to scroll" {
+  set_time_limit(2m)
+  tab = open_on_phone()
+  var turns = 0
+  for degrees in 0..360 by 30 {
+    swipe = Point.polar(150.0, F64(degrees).to_radians())
+    tab.finger_down(css(".barrel"), 185.0, 185.0)
+    tab.finger_move(css(".barrel"), 185.0 + swipe.x, 185.0 + swipe.y)
+    tab.finger_up()
+    wait(3s)
+    if swipe.x.abs() > swipe.y.abs() { turns += 1 }
+    expect saved_booth(tab).peep_count == turns
+    tab.scroll_by(css(".barrel"), 0.0, -1000.0)
+  }
+}
+
+test "a pinch doesn't turn the tube, whichever way it goes" {
+  (x, y) = each((120.0, 0.0), (0.0, 120.0), (85.0, 85.0))
+  tab = open_on_phone()
+  tab.finger_down(css(".barrel"), 150.0, 150.0)
+  tab.finger_down(css(".barrel"), 190.0, 190.0, finger: 2)
+  tab.finger_move(css(".barrel"), 190.0 + x, 190.0 + y, finger: 2)
+  tab.finger_up(finger: 2)
+  tab.finger_up()
+  wait(3s)
+  expect saved_booth(tab) == Booth()
+}
+
+test "a finger that has started sideways can go on winding the tube downward" {
+  tab = open_on_phone()
+  tab.finger_down(css(".barrel"), 100.0, 60.0)
+  tab.finger_move(css(".barrel"), 260.0, 60.0)
+  tab.finger_move(css(".barrel"), 260.0, 300.0)
+  wait(3s)
+  expect saved_booth(tab).peep_count == 1
 }
