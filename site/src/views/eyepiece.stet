@@ -43,14 +43,19 @@ pub view Eyepiece() {
 // A click turns the tube, and so does dragging it, by one turn for each of its widths.
 view Barrel() {
   var pointers = gestures.Pointers.new()
+  var is_gripped = false
 
   <div
     class="barrel"
-    on.pointerdown={if event.button == 0 { @pointers.press(event) }}
+    on.pointerdown={
+      if event.button != 0 { return }
+      @pointers.press(event)
+      @is_gripped = not (event.touch or event.pen)
+    }
     on.pointermove={
-      if @pointers.move(event) is some(motion) {
-        game.drag(motion.dx.hypot(motion.dy) / event.width)
-      }
+      motion = @pointers.move(event) else return
+      if is_sideways(motion) { @is_gripped = true }
+      if @is_gripped { game.drag(motion.dx.hypot(motion.dy) / event.width) }
     }
     on.pointerup={
       game.let_go()
@@ -73,4 +78,10 @@ view Barrel() {
       </p>
     }
   </div>
+}
+
+// Any other touch is a scroll or a zoom, of which the page hears a little before the browser takes
+// it.
+fn is_sideways(motion: gestures.Motion) -> Bool {
+  motion.pointer_count == 1 and motion.dx.abs() > motion.dy.abs()
 }

@@ -120,3 +120,13 @@ test "a finger that has started sideways can go on winding the tube downward" {
   wait(3s)
   expect saved_booth(tab).peep_count == 1
 }
+
+test "a mouse can drag it downward from the start" {
+  tab = open_on_phone()
+  tab.point_at(css(".barrel"), 185.0, 60.0)
+  tab.pointer_down()
+  tab.point_at(css(".barrel"), 185.0, 200.0)
+  tab.pointer_up()
+  wait(3s)
+  expect saved_booth(tab).peep_count == 1
+}
