@@ -1,4 +1,4 @@
-import test_tabs { css, role, wait }
+import test_tabs { BrowserTab, css, open_tab, role, wait }
 import ../helpers { booth_with, open_booth, purse, saved_booth }
 import ../rules/booth { Booth }
 
@@ -43,4 +43,19 @@ test "starting over in mid-turn leaves a new booth, standing still" {
   wait(5s)
   expect saved_booth(tab) == Booth() and tab.is_visible("Step right up!")
   expect tab.count(css("dialog, .coin, .controls.busy")) == 0
+}
+
+fn start_over(tab: BrowserTab) {
+  for button in ["How to play", "Start over", "Pack up the booth"] { tab.click(button) }
+}
+
+test "a tab that was left with its clockwork on doesn't pay into the new booth" {
+  forgotten = open_booth(booth_with(500))
+  forgotten.click("Buy a clockwork crank for $2.00")
+  forgotten.hide()
+  wait(5s)
+  start_over(open_tab("/"))
+  forgotten.show()
+  wait(5s)
+  expect saved_booth(forgotten) == Booth()
 }
