@@ -1,3 +1,4 @@
+import json
 import test_tabs { BrowserTab, css, open_tab, role, wait }
 import ../helpers { booth_with, open_booth, purse, saved_booth }
 import ../rules/booth { Booth }
@@ -58,4 +59,43 @@ test "a tab that was left with its clockwork on doesn't pay into the new booth" 
   forgotten.show()
   wait(5s)
   expect saved_booth(forgotten) == Booth()
+}
+
+type Activity = turning | dragging | wound_and_resting | wound_and_turning
+
+fn begin(tab: BrowserTab, activity: Activity) {
+  match activity {
+    :turning => tab.click("Turn")
+    :dragging => {
+      tab.point_at(css(".barrel"), 100.0, 250.0)
+      tab.pointer_down()
+      tab.point_at(css(".barrel"), 200.0, 250.0)
+    }
+    :wound_and_resting => tab.click("Buy a clockwork crank for $2.00")
+    :wound_and_turning => {
+      tab.click("Buy a clockwork crank for $2.00")
+      wait(1700ms)
+    }
+  }
+}
+
+test "whatever another tab is doing, starting over leaves it standing still" {
+  set_time_limit(2m)
+  activity = each(Activity.all)
+  other = open_booth(booth_with(500))
+  tab = open_tab("/")
+  begin(other, activity)
+  start_over(tab)
+  wait(200ms)
+  expect other.count(css(".coin, .controls.busy")) == 0
+  if activity == :dragging { other.pointer_up() }
+  wait(5s)
+  expect saved_booth(tab) == Booth()
+
+  // Nor does it start up again when the new booth gets a crank of its own.
+  var cranked = booth_with(200)
+  cranked.buy(:clockwork)
+  other.store(:local, "booth", json.encode(cranked))
+  wait(5s)
+  expect saved_booth(tab) == cranked and not other.is_checked("Clockwork")
 }
