@@ -8,8 +8,14 @@ import ./rules/optics { Mirrors }
 import ./rules/sight { Scene }
 import ./rules/tumble { Motion, Tumble }
 
-live saved = storage.slot("booth", Booth())
-pub live booth = @saved.value
+// A new booth that comes from outside means that another tab has started over.
+live saved = storage.slot(
+  "booth",
+  Booth(),
+  on.outside_change: if @booth == Booth() { stand_still() },
+)
+
+pub live booth: Booth = @saved.value
 pub live is_save_unreadable = @saved.is_unreadable
 pub live standing = @booth.standing()
 
@@ -105,11 +111,15 @@ task clockwork {
 
 pub fn wind(is_on: Bool) { @is_wound = is_on and @booth.has_clockwork }
 
-// A turn that's under way is dropped, so that it doesn't pay into the new booth.
 pub fn start_over() {
+  stand_still()
+  @saved.set(Booth())
+}
+
+// A turn that's under way is dropped, so that it doesn't pay into a new booth.
+fn stand_still() {
   play.stop()
   (@tumble, @hand, @latest_here, @is_wound) = (none, none, none, false)
-  @saved.set(Booth())
 }
 
 pub fn accept_prize() { @prizewinner = none }
