@@ -69,3 +69,9 @@ test "each thumbnail is of its own view" {
   green = tab.color_at(role(:img, "Peep 2"), radius * 1.52, radius)
   expect ruby.r > ruby.g + 80 and green.g > green.r + 80
 }
+
+test "a page's ticket has the same heading as the one that was handed over" {
+  tab = open_old_ruby()
+  (in_album, handed_over) = (css("dialog .ticket h2"), css(".takings .ticket h2"))
+  expect tab.bounding_box(in_album).height == tab.bounding_box(handed_over).height
+}
