@@ -70,8 +70,12 @@ test "each thumbnail is of its own view" {
   expect ruby.r > ruby.g + 80 and green.g > green.r + 80
 }
 
-test "a page's ticket has the same heading as the one that was handed over" {
+// A test can't read a text's color, but a style that reaches into the ticket shows in its sizes.
+test "a page's ticket is set just like the one that was handed over" {
   tab = open_old_ruby()
-  (in_album, handed_over) = (css("dialog .ticket h2"), css(".takings .ticket h2"))
-  expect tab.bounding_box(in_album).height == tab.bounding_box(handed_over).height
+  expect sizes_in(tab, "dialog .ticket") == sizes_in(tab, ".takings .ticket")
+}
+
+fn sizes_in(tab: BrowserTab, selector: Str) -> List<(F64, F64)> {
+  tab.bounding_boxes(css("{selector} *")).map(box => (box.width, box.height))
 }
