@@ -87,8 +87,8 @@ p, h1, h2, h3, figure { margin: 0 }
 .chamber { grid-area: chamber }
 
 .panel { display: grid; gap: 0.5rem; padding: 0.65rem 0.8rem 0.8rem; border: 1px solid var(--seam); border-radius: var(--radius); background: var(--panel) }
-.panel h2, .panel h3 { display: flex; justify-content: space-between; align-items: baseline; gap: 1rem; color: var(--brass); font-size: 1.05rem }
-.panel :is(h2, h3) small { color: var(--faded); font: 0.78rem var(--font-sans); letter-spacing: 0 }
+.chamber h2, .counter h3 { display: flex; justify-content: space-between; align-items: baseline; gap: 1rem; color: var(--brass); font-size: 1.05rem }
+.counter h3 small { color: var(--faded); font: 0.78rem var(--font-sans); letter-spacing: 0 }
 
 .swatch { display: inline-block; flex: none; width: 0.8em; height: 0.8em; border-radius: 50%; box-shadow: 0 0 0 1px #0005; vertical-align: -0.05em }
 
