@@ -142,6 +142,22 @@ test "every part of the counter fits a phone, a tablet and a laptop" {
   }
 }
 
+test "a dialog opens at its top, however small the window is" {
+  set_time_limit(2m)
+  (width, height) = each((360, 640), (740, 360), (1280, 400))
+  tab = open_booth(grown_booth([:rose, :cobalt, :violet, :opal, :ruby], :eight, :arc, 20))
+  tab.resize(width, height)
+  tab.click("Album")
+  for opener in [css(".gallery li:first-child button"), "How to play"] {
+    tab.click(opener)
+    wait(1s)
+    top = tab.bounding_box(css("dialog")).y
+    expect tab.bounding_boxes(css("dialog *")).all(part => part.y >= top)
+    tab.press("escape")
+    wait(1s)
+  }
+}
+
 test "a saved game whose receipt doesn't add up isn't believed" {
   tab = open_booth(grown_booth([:ruby], :six, :candle, 3))
   expect purse(tab) != "0¢"
