@@ -147,15 +147,18 @@ test "a dialog opens at its top, however small the window is" {
   (width, height) = each((360, 640), (740, 360), (1280, 400))
   tab = open_booth(grown_booth([:rose, :cobalt, :violet, :opal, :ruby], :eight, :arc, 20))
   tab.resize(width, height)
+  tab.click("How to play")
+  expect_dialog_at_its_top(tab)
+  tab.click("Back to the booth")
   tab.click("Album")
-  for opener in [css(".gallery li:first-child button"), "How to play"] {
-    tab.click(opener)
-    wait(1s)
-    top = tab.bounding_box(css("dialog")).y
-    expect tab.bounding_boxes(css("dialog *")).all(part => part.y >= top)
-    tab.press("escape")
-    wait(1s)
-  }
+  tab.click(css(".gallery li:first-child button"))
+  expect_dialog_at_its_top(tab)
+}
+
+fn expect_dialog_at_its_top(tab: BrowserTab) {
+  wait(1s)
+  top = tab.bounding_box(css("dialog")).y
+  expect tab.bounding_boxes(css("dialog *")).all(part => part.y >= top)
 }
 
 test "a saved game whose receipt doesn't add up isn't believed" {

@@ -43,7 +43,7 @@ pub view Gallery(album: Album) {
 // One peep at full size, beside its ticket.
 view Plate(peep: Peep, on.close) {
   <dialog.Dialog class="plate" aria-label="Peep {peep.number}" on.close={on.close()}>
-    <div class="spread">
+    <div class="spread" tabindex="-1" autofocus>
       <Picture scene={peep.scene} size={520} label="Peep {peep.number} at full size"/>
       <div class="stack">
         <Ticket peep={peep}/>
@@ -51,7 +51,7 @@ view Plate(peep: Peep, on.close) {
           <button on.click={await save_print(peep)}>
             <Icon name={icons.download}/>"Save a print"
           </button>
-          <button class="primary end" autofocus on.click={on.close()}>"Close"</button>
+          <button class="primary end" on.click={on.close()}>"Close"</button>
         </div>
       </div>
     </div>
