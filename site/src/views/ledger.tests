@@ -85,3 +85,23 @@ test "a row's tooltip doesn't cover the next row's button" {
   tab.click("Set aside Amber petal no. 2")
   expect tab.texts(css(".drawer .name")) == ["Amber petal"]
 }
+
+fn open_ruby_beside_green() -> BrowserTab {
+  tab = open_booth(booth_of([gem(1, :green, -400.0, 520.0), gem(0, :ruby, 400.0, 520.0)]))
+  tab.click("Shards")
+  tab
+}
+
+fn is_ruby_outlined(tab: BrowserTab) -> Bool {
+  chamber = role(:img, "The chamber, with the wedge lit")
+  radius = tab.bounding_box(chamber).width / 2.0
+  tab.color_at(chamber, radius * (1.0 + 400.0 / 790.0), radius * (1.0 + 146.0 / 790.0)).g > 200
+}
+
+test "a shard that comes back from the drawer isn't still outlined" {
+  tab = open_ruby_beside_green()
+  tab.click("Set aside Ruby gem no. 0")
+  tab.click("Put back Ruby gem no. 0")
+  tab.hover("Turn")
+  expect not is_ruby_outlined(tab)
+}
