@@ -1,3 +1,4 @@
+import json
 import test_tabs { BrowserTab, css, role, wait }
 import ../helpers { booth_of, open_booth, purse, saved_booth }
 import ../rules/booth { Booth }
@@ -96,6 +97,27 @@ fn is_ruby_outlined(tab: BrowserTab) -> Bool {
   chamber = role(:img, "The chamber, with the wedge lit")
   radius = tab.bounding_box(chamber).width / 2.0
   tab.color_at(chamber, radius * (1.0 + 400.0 / 790.0), radius * (1.0 + 146.0 / 790.0)).g > 200
+}
+
+type Departure = click | keys | other_tab | leaving_the_ledger
+
+test "a shard's outline goes with its row, however the row goes" {
+  departure = each(Departure.all)
+  tab = open_ruby_beside_green()
+  both = tab.stored(:local, "booth")
+  button = "Set aside Ruby gem no. 0"
+  if departure == :keys { tab.focus(button) } else { tab.hover(button) }
+  expect is_ruby_outlined(tab)
+  match departure {
+    :click => tab.click(button)
+    :keys => tab.press("enter")
+    :other_tab => tab.store(:local, "booth", json.encode(booth_of([gem(1, :green, 0.0, 520.0)])))
+    :leaving_the_ledger => tab.press_in("Shop", "enter")
+  }
+
+  tab.hover("Turn")
+  tab.store(:local, "booth", both)
+  expect not is_ruby_outlined(tab)
 }
 
 test "a shard that comes back from the drawer isn't still outlined" {
