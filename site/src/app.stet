@@ -34,6 +34,13 @@ var counter = Counter.shop
 // The shard whose row is being pointed at.
 var marked: Int? = none
 
+// A row that's taken away never hears the pointer or the focus leave it.
+task unmark {
+  run while @marked is not none and not game.booth.scene().pieces.any(piece => piece.id == @marked)
+
+  @marked = none
+}
+
 var shows_help = false
 var listener = shortcuts.Listener()
 

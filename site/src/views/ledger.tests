@@ -1,5 +1,5 @@
 import json
-import test_tabs { BrowserTab, css, role, wait }
+import test_tabs { BrowserTab, TestColor, css, role, wait }
 import ../helpers { booth_of, open_booth, purse, saved_booth }
 import ../rules/booth { Booth }
 import ../rules/samples { gem }
@@ -64,19 +64,6 @@ test "a double click sells one shard and not its neighbor, and the last one can'
   expect purse(tab) == "15¢" and tab.texts(css(".drawer .name")) == ["Aqua sliver"]
 }
 
-test "pointing at a row outlines its shard in the chamber" {
-  tab = open_booth(booth_of([gem(0, :ruby, 400.0, 520.0)]))
-  chamber = role(:img, "The chamber, with the wedge lit")
-  radius = tab.bounding_box(chamber).width / 2.0
-  (x, y) = (radius * (1.0 + 400.0 / 790.0), radius * (1.0 + 146.0 / 790.0))
-  tab.click("Shards")
-  expect tab.color_at(chamber, x, y).g < 100
-  tab.hover(css("tbody .name"))
-  expect tab.color_at(chamber, x, y).g > 200
-  tab.hover("Turn")
-  expect tab.color_at(chamber, x, y).g < 100
-}
-
 test "a row's tooltip doesn't cover the next row's button" {
   tab = open_booth(Booth())
   tab.click("Shards")
@@ -93,10 +80,19 @@ fn open_ruby_beside_green() -> BrowserTab {
   tab
 }
 
-fn is_ruby_outlined(tab: BrowserTab) -> Bool {
+fn ruby_edge(tab: BrowserTab) -> TestColor {
   chamber = role(:img, "The chamber, with the wedge lit")
   radius = tab.bounding_box(chamber).width / 2.0
-  tab.color_at(chamber, radius * (1.0 + 400.0 / 790.0), radius * (1.0 + 146.0 / 790.0)).g > 200
+  tab.color_at(chamber, radius * (1.0 + 400.0 / 790.0), radius * (1.0 + 146.0 / 790.0))
+}
+
+test "pointing at a row outlines its shard in the chamber" {
+  tab = open_ruby_beside_green()
+  expect ruby_edge(tab).g < 100
+  tab.hover(css("tbody .name", text: "Ruby gem"))
+  expect ruby_edge(tab).g > 200
+  tab.hover("Turn")
+  expect ruby_edge(tab).g < 100
 }
 
 type Departure = click | keys | other_tab | leaving_the_ledger
@@ -107,7 +103,7 @@ test "a shard's outline goes with its row, however the row goes" {
   both = tab.stored(:local, "booth")
   button = "Set aside Ruby gem no. 0"
   if departure == :keys { tab.focus(button) } else { tab.hover(button) }
-  expect is_ruby_outlined(tab)
+  expect ruby_edge(tab).g > 200
   match departure {
     :click => tab.click(button)
     :keys => tab.press("enter")
@@ -117,7 +113,7 @@ test "a shard's outline goes with its row, however the row goes" {
 
   tab.hover("Turn")
   tab.store(:local, "booth", both)
-  expect not is_ruby_outlined(tab)
+  expect ruby_edge(tab).g < 100
 }
 
 test "a shard that comes back from the drawer isn't still outlined" {
@@ -125,5 +121,5 @@ test "a shard that comes back from the drawer isn't still outlined" {
   tab.click("Set aside Ruby gem no. 0")
   tab.click("Put back Ruby gem no. 0")
   tab.hover("Turn")
-  expect not is_ruby_outlined(tab)
+  expect ruby_edge(tab).g < 100
 }
