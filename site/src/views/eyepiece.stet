@@ -80,8 +80,7 @@ view Barrel() {
   </div>
 }
 
-// Any other touch is a scroll or a zoom, of which the page hears a little before the browser takes
-// it.
+// Any other touch is a scroll or a zoom, whose first moves the page still hears.
 fn is_sideways(motion: gestures.Motion) -> Bool {
   motion.pointer_count == 1 and motion.dx.abs() > motion.dy.abs()
 }
