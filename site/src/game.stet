@@ -9,11 +9,8 @@ import ./rules/sight { Scene }
 import ./rules/tumble { Motion, Tumble }
 
 // A new booth that comes from outside means that another tab has started over.
-live saved = storage.slot(
-  "booth",
-  Booth(),
-  on.outside_change: if @booth == Booth() { stand_still() },
-)
+live saved =
+  storage.slot("booth", Booth(), on.outside_change: if @booth == Booth() { stand_still() })
 
 pub live booth: Booth = @saved.value
 pub live is_save_unreadable = @saved.is_unreadable
