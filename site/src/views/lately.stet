@@ -9,9 +9,11 @@ pub view SeenLately(memory: Memory) {
       for i, pattern in memory.patterns.reversed() key i {
         <li class.repeated={pattern == memory.patterns.last() and memory.times_seen(pattern) > 1}>
           <PatternBadge pattern={pattern}/>
+          // A screen reader gets this number from the badge's label.
+          <small aria-hidden="true">"{pattern.mirrors.sectors}"</small>
         </li>
       }
-      for _ in memory.patterns.size..memory_span { <li aria-hidden="true"></li> }
+      for _ in memory.patterns.size..memory_span { <li class="blank" aria-hidden="true"></li> }
     </ol>
   </section>
 }

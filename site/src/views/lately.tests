@@ -1,5 +1,5 @@
-import test_tabs { css }
-import ../helpers { booth_of, open_booth }
+import test_tabs { css, wait }
+import ../helpers { booth_of, booth_with, grown_booth, open_booth, saved_booth, turn }
 import ../rules/samples { gem }
 import ../rules/tumble { Tumble }
 
@@ -18,4 +18,36 @@ test "the newest pattern comes first, with each ring in its color" {
   older = ".lately li:nth-child(2) circle"
   expect tab.attribute(css("{older}:first-of-type"), "fill") == "hsl(138 72% 40%)"
   expect tab.attribute(css("{older}:last-of-type"), "fill") == "hsl(351 96% 48%)"
+}
+
+test "a badge gives the reflections that its peep had, whatever is fitted now" {
+  tab = open_booth(booth_with(100))
+  expect tab.texts(css(".lately")) == ["Seen lately"]
+  turn(tab)
+  tab.click("Buy 8 reflections for $1.00")
+  turn(tab)
+  numbers: List<Text> = ["8", "6", "", "", "", "", "", "", "", "", "", ""]
+  expect tab.texts(css(".lately li")) == numbers
+  tab.click("Fit 6 reflections")
+  expect saved_booth(tab).mirrors == :six and tab.texts(css(".lately li")) == numbers
+  tab.reload()
+  expect tab.texts(css(".lately li")) == numbers
+}
+
+test "on a phone, twelve badges fit in one row, and each number is clear of all the rest" {
+  tab = open_booth(grown_booth([], :twenty_four, :candle, 12))
+  tab.resize(360, 640)
+  expect tab.texts(css(".lately li")) == List.filled(12, "24")
+  expect not tab.overflows_horizontally(css("html, .lately, .lately li, .lately small"))
+
+  badges = tab.bounding_boxes(css(".lately svg"))
+  numbers = tab.bounding_boxes(css(".lately small"))
+
+  // The rings are as big as they were before they had numbers.
+  expect badges.all(badge => badge.y == badges[0].y and min(badge.width, badge.height) > 18.5)
+  for i, number in numbers {
+    expect badges[i].x <= number.x and number.x + number.width <= badges[i].x + badges[i].width
+    expect number.x + number.width < (numbers.get(i + 1)?.x else 360.0) - 4.0
+    expect not badges.any(badge => badge.overlaps(number))
+  }
 }
