@@ -44,7 +44,7 @@ view GlassShelf() {
       "Glass "
       <small>
         if @owned < most_shards {
-          "You own {@owned}, and have room for {most_shards}"
+          "You own {@owned}, and have room for {most_shards - @owned} more"
         } else {
           "No room. Sell a shard first"
         }

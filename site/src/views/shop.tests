@@ -45,9 +45,22 @@ test "glass that's bought in mid-turn is paid for, and is in the view that's sco
   expect booth.last_peep?.scene.pieces.size == 4 and booth.purse == booth.takings
 }
 
+test "the shop says how much more room there is, and a shard in the drawer takes some" {
+  tab = open_booth(booth_with(40))
+  expect tab.is_visible("You own 3, and have room for 21 more")
+  for _ in 0..2 { tab.click("Buy Green petal for 20¢") }
+  expect tab.is_visible("You own 5, and have room for 19 more")
+  for button in ["Shards", "Set aside Green petal no. 4", "Shop"] { tab.click(button) }
+  expect tab.is_visible("You own 5, and have room for 19 more")
+  for button in ["Shards", "Sell Green petal no. 4", "Shop"] { tab.click(button) }
+  expect tab.is_visible("You own 4, and have room for 20 more") and purse(tab) == "10¢"
+}
+
 test "the shop says when there's no more room" {
   tab = open_booth(booth_with(1000))
-  for _ in 0..21 { tab.click("Buy Aqua petal for 20¢") }
+  for _ in 0..20 { tab.click("Buy Aqua petal for 20¢") }
+  expect tab.is_visible("You own 23, and have room for 1 more")
+  tab.click("Buy Aqua petal for 20¢")
   expect tab.is_visible("No room. Sell a shard first") and tab.is_disabled("Buy Aqua petal for 20¢")
 }
 
