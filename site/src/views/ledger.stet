@@ -72,12 +72,10 @@ pub view Ledger(on.point: Int?) {
 
 view Cell(entry: Entry, field: Text) {
   match field {
-    "name" => <span class="name">
-      <ShardIcon glass={entry.glass} id={entry.id}/>{entry.name}
-    </span>
+    "name" => <Name entry={entry}/>
     "seen" => "{percent(entry.seen)}"
     "mud" => "{percent(entry.mud)}"
-    "adds" => <b class.loss={(entry.adds else 0) < 0}>{entry.adds.map(signed_tenths) else "new"}</b>
+    "adds" => <Adds entry={entry}/>
     "earned" => "{money(entry.earned)}"
     else => <button
       class="ghost icon small"
@@ -92,6 +90,17 @@ view Cell(entry: Entry, field: Text) {
   }
 }
 
+view Name(entry: Entry) {
+  <span class="name">
+    <ShardIcon glass={entry.glass} id={entry.id}/>
+    <span>"{entry.name} " <small>"no. {entry.id}"</small></span>
+  </span>
+}
+
+view Adds(entry: Entry) {
+  <b class.loss={(entry.adds else 0) < 0}>{entry.adds.map(signed_tenths) else "new"}</b>
+}
+
 fn percent(part: Int?) -> Text { part.map(number => "{number}%") else "–" }
 
 view Drawer(shards: List<Shard>) {
@@ -104,9 +113,11 @@ view Drawer(shards: List<Shard>) {
     }
     <ul>
       for shard in shards key shard.piece.id {
-        (id, glass) = (shard.piece.id, shard.piece.glass)
+        entry = entry_for(shard)
+        (id, glass) = (entry.id, entry.glass)
         <li>
-          <span class="name"><ShardIcon glass={glass} id={id}/>{glass.label()}</span>
+          <Name entry={entry}/>
+          <p class="figures">"Adds " <Adds entry={entry}/> " · Earned {money(entry.earned)}"</p>
           <button
             class="small"
             aria-label="Put back {full_name(id, glass)}"

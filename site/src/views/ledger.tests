@@ -1,7 +1,8 @@
 import json
 import test_tabs { BrowserTab, TestColor, css, role, wait }
-import ../helpers { booth_of, open_booth, purse, saved_booth }
+import ../helpers { booth_of, booth_with, grown_booth, open_booth, purse, saved_booth, turn }
 import ../rules/booth { Booth }
+import ../rules/glass { Color }
 import ../rules/samples { gem }
 import ../rules/tumble { Tumble }
 
@@ -24,20 +25,23 @@ test "the ledger shows what each shard earned, and which one is spoiling the vie
 
   // There are 52 spots of ruby, 46 of green and 138 of mud, which are worth 23 + 1 less 58%, or 11.
   // Alone, the ruby would be worth 42 and the green 2. With its tips, the glass took 18.
-  expect tab.texts(css("tbody tr"))
-    == ["Ruby gem 100% 72% +9.0¢ 17¢", "Green gem 100% 75% −31¢ 1¢", "Opal gem 0% 0% 0.0¢ 0¢"]
+  expect tab.texts(css("tbody tr")) == [
+    "Ruby gem no. 11 100% 72% +9.0¢ 17¢",
+    "Green gem no. 22 100% 75% −31¢ 1¢",
+    "Opal gem no. 33 0% 0% 0.0¢ 0¢",
+  ]
 }
 
 test "a new shard has no averages yet" {
   tab = open_booth(Booth())
   tab.click("Shards")
-  expect tab.texts(css("tbody tr"))[0] == "Green slab – – new 0¢"
+  expect tab.texts(css("tbody tr"))[0] == "Green slab no. 1 – – new 0¢"
 }
 
 test "the ledger sorts by what a shard adds" {
   tab = open_spoiled_ruby()
   tab.click(role(:button, "Adds"))
-  expect tab.texts(css("tbody .name")) == ["Green gem", "Opal gem", "Ruby gem"]
+  expect tab.texts(css("tbody .name")) == ["Green gem no. 22", "Opal gem no. 33", "Ruby gem no. 11"]
 }
 
 test "setting the culprit aside clears the mud, and it can be put back or sold" {
@@ -54,6 +58,58 @@ test "setting the culprit aside clears the mud, and it can be put back or sold" 
   expect purse(tab) == money(before + 7) and tab.count(css(".drawer li")) == 0
 }
 
+test "twins are told apart by their numbers, in the table and in the drawer" {
+  tab = open_booth(booth_with(40))
+  for _ in 0..2 { tab.click("Buy Green petal for 20¢") }
+  tab.click("Shards")
+  petals = css("tbody .name", showing: "Green petal")
+  expect tab.texts(petals) == ["Green petal no. 4", "Green petal no. 5"]
+  tab.click("Set aside Green petal no. 4")
+  expect tab.texts(css(".drawer li"))
+    == ["Green petal no. 4 Adds new · Earned 0¢ Put back Sell for 10¢"]
+  tab.click("Sell Green petal no. 4")
+  expect purse(tab) == "10¢" and tab.texts(petals) == ["Green petal no. 5"]
+}
+
+test "each shard in the drawer has its own figures, and one that added nothing isn't new" {
+  tab = open_spoiled_ruby()
+  tab.click("Set aside Opal gem no. 33")
+  tab.click("Set aside Green gem no. 22")
+  expect tab.texts(css(".drawer .figures")) == ["Adds −31¢ · Earned 1¢", "Adds 0.0¢ · Earned 0¢"]
+  expect tab.texts(css(".drawer .loss")) == ["−31¢"]
+}
+
+test "a shard's figures stand still while it's in the drawer" {
+  set_time_limit(2m)
+  tab = open_booth(Booth())
+  for _ in 0..5 { turn(tab) }
+  tab.click("Shards")
+  cells = css("tbody tr:first-child > *")
+  row = tab.texts(cells)
+  (adds, earned) = (row[3], row[4])
+  expect row[0] == "Green slab no. 1" and adds != "new" and earned != "0¢"
+
+  tab.click("Set aside Green slab no. 1")
+  expect tab.texts(css(".drawer .figures")) == ["Adds {adds} · Earned {earned}"]
+  for _ in 0..3 { turn(tab) }
+  expect saved_booth(tab).peep_count == 8
+  expect tab.texts(css(".drawer .figures")) == ["Adds {adds} · Earned {earned}"]
+  tab.click("Put back Green slab no. 1")
+  expect tab.texts(cells) == row
+}
+
+test "a full booth's numbers and figures fit a phone, a tablet and a laptop" {
+  set_time_limit(2m)
+  var booth = grown_booth(List.filled_by(21, i => Color.all[i % 9]), :twenty_four, :arc, 30)
+  for id in [9, 12, 21] { booth.set_aside(id) }
+  tab = open_booth(booth)
+  tab.click("Shards")
+  for width in [360, 440, 820, 1280] {
+    tab.resize(width, 800)
+    expect not tab.overflows_horizontally(css(".records, tbody td, .name, .drawer li, .figures"))
+  }
+}
+
 test "a double click sells one shard and not its neighbor, and the last one can't be set aside" {
   tab = open_booth(Booth())
   tab.click("Shards")
@@ -61,7 +117,7 @@ test "a double click sells one shard and not its neighbor, and the last one can'
   tab.click("Set aside Green slab no. 1")
   expect tab.is_disabled("Set aside Amber petal no. 2")
   tab.double_click("Sell Green slab no. 1")
-  expect purse(tab) == "15¢" and tab.texts(css(".drawer .name")) == ["Aqua sliver"]
+  expect purse(tab) == "15¢" and tab.texts(css(".drawer .name")) == ["Aqua sliver no. 3"]
 }
 
 test "a row's tooltip doesn't cover the next row's button" {
@@ -71,7 +127,7 @@ test "a row's tooltip doesn't cover the next row's button" {
   wait(1s)
   expect tab.is_visible(role(:tooltip))
   tab.click("Set aside Amber petal no. 2")
-  expect tab.texts(css(".drawer .name")) == ["Amber petal"]
+  expect tab.texts(css(".drawer .name")) == ["Amber petal no. 2"]
 }
 
 fn open_ruby_beside_green() -> BrowserTab {
@@ -89,7 +145,7 @@ fn ruby_edge(tab: BrowserTab) -> TestColor {
 test "pointing at a row outlines its shard in the chamber" {
   tab = open_ruby_beside_green()
   expect ruby_edge(tab).g < 100
-  tab.hover(css("tbody .name", text: "Ruby gem"))
+  tab.hover(css("tbody .name", text: "Ruby gem no. 0"))
   expect ruby_edge(tab).g > 200
   tab.hover("Turn")
   expect ruby_edge(tab).g < 100
