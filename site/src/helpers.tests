@@ -1,5 +1,6 @@
 // Booths for the page tests to start from, and the steps that they share.
 import json
+import sim { always }
 import test_tabs { BrowserTab, css, open_blank_tab, wait }
 import ./rules/booth { Booth, Shard }
 import ./rules/glass { Color, Cut, Glass, Piece }
@@ -32,6 +33,19 @@ pub fn open_booth(booth: Booth) -> BrowserTab {
 
 pub fn saved_booth(tab: BrowserTab) -> Booth {
   json.decode<Booth>(tab.stored(:local, "booth") else panic("nothing has been saved"))
+}
+
+// The saved text has to stay the same all through these steps, and for long enough afterward that a
+// turn would have paid.
+pub fn expect_no_save(tab: BrowserTab, steps: fn()) {
+  saved = tab.stored(:local, "booth") else panic("nothing has been saved")
+  always(
+    () => tab.stored(:local, "booth") == saved,
+    () => {
+      steps()
+      wait(4s)
+    },
+  )
 }
 
 pub fn turn(tab: BrowserTab) {

@@ -1,5 +1,5 @@
 import test_tabs { BrowserTab, css, role, wait }
-import ../helpers { booth_of, grown_booth, open_booth, turn }
+import ../helpers { booth_of, expect_no_save, grown_booth, open_booth, turn }
 import ../rules/booth { Booth }
 import ../rules/samples { gem }
 import ../rules/tumble { Tumble }
@@ -53,6 +53,20 @@ test "a print is saved as a PNG" {
   print = tab.downloads()[0]
   expect print.name == "peep-1.png" and print.body[1..4] == "PNG".bytes
   expect print.body.be32(16) == 1600
+}
+
+test "opening a page, saving a print and closing it leave the saved game as it was" {
+  set_time_limit(2m)
+  tab = open_booth(grown_booth([:ruby], :six, :candle, 3))
+  expect_no_save(tab, () => {
+    tab.click("Album")
+    tab.click(css(".gallery li:first-child button"))
+    tab.click("Save a print")
+    while tab.downloads().is_empty() { wait(100ms) }
+    tab.click("Close")
+  })
+
+  expect tab.count(css("dialog")) == 0
 }
 
 test "each thumbnail is of its own view" {

@@ -1,6 +1,6 @@
 import json
 import test_tabs { BrowserTab, css, open_tab, role, wait }
-import ../helpers { booth_with, open_booth, purse, saved_booth }
+import ../helpers { booth_with, expect_no_save, grown_booth, open_booth, purse, saved_booth }
 import ../rules/booth { Booth }
 
 with test_tabs
@@ -31,6 +31,23 @@ test "starting over asks first" {
   tab.click("Start over")
   tab.click("Cancel")
   expect purse(tab) == "$5.00"
+}
+
+test "saying no to starting over, by Cancel or by Escape, leaves the saved game as it was" {
+  set_time_limit(2m)
+  is_escape = each(false, true)
+  tab = open_booth(grown_booth([:ruby], :six, :candle, 3))
+  expect_no_save(tab, () => {
+    tab.click("How to play")
+    tab.click("Start over")
+    expect tab.is_visible("Start over?")
+    if is_escape { tab.press("escape") } else { tab.click("Cancel") }
+    wait(600ms)
+    tab.click("Back to the booth")
+    tab.click("Album")
+  })
+
+  expect tab.count(css("dialog")) == 0 and tab.count(css(".gallery li button")) == 3
 }
 
 test "starting over in mid-turn leaves a new booth, standing still" {

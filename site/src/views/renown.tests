@@ -1,5 +1,5 @@
 import test_tabs { BrowserTab, css, wait }
-import ../helpers { booth_of, open_booth, saved_booth }
+import ../helpers { booth_of, expect_no_save, open_booth, saved_booth }
 import ../rules/booth { Booth }
 import ../rules/glass { Color, Glass, Piece }
 import ../rules/samples { gem }
@@ -41,6 +41,22 @@ test "the prize is given once, and the game goes on" {
   tab.click("Keep the booth open")
   nudge(tab)
   expect tab.count(css("dialog")) == 0 and tab.texts(css(".renown b")) == ["Best in Fair"]
+}
+
+test "taking the prize leaves the saved game as the winning peep left it" {
+  set_time_limit(2m)
+  is_escape = each(false, true)
+  tab = open_booth(booth_of(prize_glass(), mirrors: :twenty_four, lamp: :arc))
+  nudge(tab)
+  won = saved_booth(tab)
+  winner = won.last_peep else panic("nobody has paid")
+  expect won.memory.patterns == [winner.pattern] and won.album.peeps == [winner]
+  expect tab.has_text(css("dialog"), "on peep no. 1")
+  expect_no_save(tab, () => {
+    if is_escape { tab.press("escape") } else { tab.click("Keep the booth open") }
+  })
+
+  expect tab.count(css("dialog")) == 0 and tab.texts(css(".lately small")) == ["24"]
 }
 
 test "a prize that interrupts a drag doesn't leave the tube following the pointer" {
