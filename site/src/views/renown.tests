@@ -1,5 +1,6 @@
 import test_tabs { BrowserTab, css, wait }
 import ../helpers { booth_of, expect_no_save, open_booth, saved_booth }
+import ../keys
 import ../rules/booth { Booth }
 import ../rules/glass { Color, Glass, Piece }
 import ../rules/samples { gem }
@@ -53,6 +54,7 @@ test "taking the prize leaves the saved game as the winning peep left it" {
   expect won.memory.patterns == [winner.pattern] and won.album.peeps == [winner]
   expect tab.has_text(css("dialog"), "on peep no. 1")
   expect_no_save(tab, () => {
+    for command in keys.commands { tab.press(command.keys) }
     if is_escape { tab.press("escape") } else { tab.click("Keep the booth open") }
   })
 
