@@ -23,6 +23,31 @@ import ./views/ticket { Handbill, Ticket }
 claim before game.start_over() { dialog.confirm returned true }
 claim never uses Booth.new except [game.start_over, game.saved]
 
+// Only these write to the browser's storage. Looking at something, saving a print, closing a dialog
+// and saying no must never change the saved game, so none of those belongs here.
+claim never uses Storage.set except [
+  game.collect,
+  game.buy,
+  game.fit_mirrors,
+  game.set_aside,
+  game.put_back,
+  game.sell,
+  game.start_over,
+  chimes.toggle,
+]
+
+// Nor can another control borrow one of them.
+claim never uses game.buy except [shop.ForSale]
+claim never uses game.fit_mirrors except [shop.MirrorsTile]
+claim never uses game.set_aside except [ledger.Cell]
+claim never uses game.put_back except [ledger.Drawer]
+claim never uses game.sell except [ledger.Drawer]
+claim never uses game.collect except [game.play]
+claim never uses game.wind except [Eyepiece, run]
+
+// Stopping a turn counts as using it, which is why stand_still is here.
+claim never uses game.play except [Eyepiece, run, game.clockwork, game.stand_still]
+
 table Counter | label: Str {
   shop        | "Shop"
   shards      | "Shards"

@@ -1,13 +1,19 @@
 // The booth's sounds. Each color has a note, so every view plays its own small tune.
 import browser
 import storage
+import ./game
 import ./rules/glass { Color }
 import ./rules/receipt { Receipt }
 
 live sound_choice = storage.slot("sound", true)
 pub live is_on = @sound_choice.value
 
-pub fn toggle() { @sound_choice.set(not @is_on) }
+pub fn toggle() {
+  // It saves the choice of sound, and leaves the saved game alone.
+  claim never uses game.saved
+
+  @sound_choice.set(not @is_on)
+}
 
 // A browser allows sound only after a click or a key press, so this is made for the first note.
 var audio: AudioContext? = none
