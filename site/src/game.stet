@@ -5,7 +5,6 @@ import ./chimes
 import ./rules/album { Peep }
 import ./rules/booth { Booth, Ware }
 import ./rules/optics { Mirrors }
-import ./rules/sight { Scene }
 import ./rules/tumble { Motion, Tumble }
 
 // A new booth that comes from outside means that another tab has started over.
@@ -38,15 +37,14 @@ pub var is_wound = false
 pub live is_turning = @tumble is not none
 
 // The chamber as it looks at this moment.
-pub live scene = in_flight(@booth.scene(), if @is_calm { none } else { @tumble }, @progress)
+pub live scene = if not @is_calm and @tumble is some(tumble) {
+  @booth.scene_during(tumble, @progress)
+} else {
+  @booth.scene()
+}
 
 // How far round the tube has gone in this tumble, in radians.
 pub live sweep = if @is_calm { 0.0 } else { @tumble?.sweep_at(@progress) else 0.0 }
-
-fn in_flight(resting: Scene, moving: Tumble?, part: F64) -> Scene {
-  under_way = moving else return resting
-  Scene { ..resting, pieces: resting.pieces.map(piece => under_way.in_flight(piece, part)) }
-}
 
 table milliseconds_for(motion: Motion) -> F64 {
   :turn  => 1500.0

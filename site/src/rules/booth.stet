@@ -15,7 +15,19 @@ import ./viewer { Viewer }
 pub const most_shards = 24
 pub const clockwork_price = 200
 
-pub data Shard { piece: Piece, is_in_chamber: Bool = true, record: Record = Record {} }
+// The pins that the shop sells. A booth comes with its first.
+pub table Pin | number: Int | price: Int {
+  second      | 2           | 200
+  third       | 3           | 2000
+}
+
+pub data Shard {
+  piece: Piece,
+  is_in_chamber: Bool = true,
+  is_pinned: Bool = false,
+  record: Record = Record {},
+}
+
 pub Shard is Json
 
 pub type Booth {
@@ -25,6 +37,7 @@ pub type Booth {
   pub readonly owned_mirrors: List<Mirrors> = [:six],
   pub readonly lamp: Lamp = :candle,
   pub readonly has_clockwork: Bool = false,
+  pub readonly pins: Int = 1,
   pub readonly next_viewer: Viewer = :farmer,
   pub readonly memory: Memory = Memory(),
   pub readonly album: Album = Album(),
@@ -44,6 +57,20 @@ pub type Booth {
   claim every later in 0..@shards.size {
     @shards[later].piece.id < @next_id
       and every earlier in 0..later { @shards[earlier].piece.id != @shards[later].piece.id }
+  }
+
+  // A pinned shard is in the chamber, and takes a pin that the booth owns.
+  claim 1 <= @pins <= 3
+  claim @shards.count(shard => shard.is_pinned) <= @pins
+  claim every shard in @shards { shard.is_in_chamber or not shard.is_pinned }
+
+  // It stays pinned, just where it lies, until it's freed or set aside.
+  claim every method except [free, set_aside] {
+    every held in old @shards {
+      if held.is_pinned {
+        any shard in @shards { shard.is_pinned and identical(shard.piece, held.piece) }
+      }
+    }
   }
 
   // Only a peep changes what the crowd remembers, the album, the queue or the books.
@@ -74,6 +101,7 @@ pub type Booth {
   claim every method {
     @lamp.strength >= old @lamp.strength
       and (@has_clockwork or not old @has_clockwork)
+      and @pins >= old @pins
       and every mirrors in old @owned_mirrors { @owned_mirrors.has(mirrors) }
   }
 
@@ -109,6 +137,21 @@ pub fn Booth.scene(self) -> Scene {
   }
 
   Scene { pieces: in_chamber(@shards), mirrors: @mirrors, lamp: @lamp }
+}
+
+// The chamber as it looks when a tumble's progress is between 0 and 1.
+pub fn Booth.scene_during(self, tumble: Tumble, progress: F64) -> Scene {
+  claim every shard in @shards {
+    if shard.is_pinned {
+      any piece in result.pieces { identical(piece, shard.piece) }
+    }
+  }
+
+  pieces = @shards.filter(shard => shard.is_in_chamber).map(shard => {
+    if shard.is_pinned { shard.piece } else { tumble.in_flight(shard.piece, progress) }
+  })
+
+  Scene { pieces, mirrors: @mirrors, lamp: @lamp }
 }
 
 pub fn Booth.standing(self) -> Standing { Standing.for_pay(@album.best_pay()) }
@@ -147,9 +190,14 @@ pub fn Booth.show(edit self, tumble: Tumble) -> Peep {
   claim result.viewer == old @next_viewer and @next_viewer != result.viewer
   claim result.number == @peep_count == old @peep_count + 1
 
-  // Every shard lands where the tumble puts it, and stays in the chamber or in the drawer.
+  // Every loose shard lands where the tumble puts it. None changes its place in the chamber or the
+  // drawer, or gains or loses a pin.
   claim @shards.size == old @shards.size and every i, shard in old @shards {
-    identical(@shards[i].piece, tumble.land(shard.piece))
+    identical(
+      @shards[i].piece,
+      if shard.is_pinned { shard.piece } else { tumble.land(shard.piece) },
+    )
+      and @shards[i].is_pinned == shard.is_pinned
       and @shards[i].is_in_chamber == shard.is_in_chamber
   }
 
@@ -162,9 +210,12 @@ pub fn Booth.show(edit self, tumble: Tumble) -> Peep {
 
   // The fittings stay as they are.
   claim @mirrors == old @mirrors and @owned_mirrors == old @owned_mirrors
-  claim @lamp == old @lamp and @has_clockwork == old @has_clockwork
+  claim @lamp == old @lamp and @has_clockwork == old @has_clockwork and @pins == old @pins
 
-  @shards = @shards.map(shard => Shard { ..shard, piece: tumble.land(shard.piece) })
+  @shards = @shards.map(shard => {
+    Shard { ..shard, piece: if shard.is_pinned { shard.piece } else { tumble.land(shard.piece) } }
+  })
+
   scene = @scene()
   sight = scene.sight()
   pattern = pattern_of(sight)
@@ -214,23 +265,26 @@ proof fn records_do_not_show(one: [Shard], other: [Shard]) {
 }
 
 // What there is to spend money on.
-pub type Ware = glass(Glass) | mirrors(Mirrors) | lamp(Lamp) | clockwork
+pub type Ware = glass(Glass) | mirrors(Mirrors) | lamp(Lamp) | pin(Pin) | clockwork
 
 pub fn Ware.price(self) -> Int {
   match self {
     :glass(glass) => glass.price()
     :mirrors(mirrors) => mirrors.price
     :lamp(lamp) => lamp.price
+    :pin(pin) => pin.price
     :clockwork => clockwork_price
   }
 }
 
-// Whether the booth has room for this glass, or hasn't got this fitting or a better one.
+// Whether the booth has room for this glass, or hasn't got this fitting or a better one. Pins are
+// sold in order.
 pub fn Booth.has_use_for(self, ware: Ware) -> Bool {
   match ware {
     :glass(_) => @shards.size < most_shards
     :mirrors(mirrors) => not @owned_mirrors.has(mirrors)
     :lamp(lamp) => lamp.strength > @lamp.strength
+    :pin(pin) => pin.number == @pins + 1
     :clockwork => not @has_clockwork
   }
 }
@@ -247,6 +301,7 @@ pub fn Booth.buy(edit self, ware: Ware) -> ignorable Bool {
       :glass(_) => old @shards.size < most_shards
       :mirrors(mirrors) => not (old @owned_mirrors).has(mirrors)
       :lamp(lamp) => lamp.strength > old @lamp.strength
+      :pin(pin) => pin.number == old @pins + 1
       :clockwork => not old @has_clockwork
     }
   }
@@ -260,6 +315,7 @@ pub fn Booth.buy(edit self, ware: Ware) -> ignorable Bool {
       :mirrors(mirrors) => @owned_mirrors == old @owned_mirrors + [mirrors]
         and identical(self, Booth { ..paid_up, mirrors, owned_mirrors: @owned_mirrors })
       :lamp(lamp) => identical(self, Booth { ..paid_up, lamp })
+      :pin(_) => @pins == old @pins + 1 and identical(self, Booth { ..paid_up, pins: @pins })
       :clockwork => identical(self, Booth { ..paid_up, has_clockwork: true })
     }
   }
@@ -276,6 +332,7 @@ pub fn Booth.buy(edit self, ware: Ware) -> ignorable Bool {
       @mirrors = mirrors
     }
     :lamp(lamp) => @lamp = lamp
+    :pin(pin) => @pins = pin.number
     :clockwork => @has_clockwork = true
   }
 
@@ -305,18 +362,52 @@ pub fn Booth.fit_mirrors(edit self, mirrors: Mirrors) {
   if @owned_mirrors.has(mirrors) { @mirrors = mirrors }
 }
 
+pub fn Booth.spare_pins(self) -> Int { @pins - @shards.count(shard => shard.is_pinned) }
+
+pub fn Booth.pinned_ids(self) -> List<Int> {
+  @shards.filter(shard => shard.is_pinned).map(shard => shard.piece.id)
+}
+
+// Pins a shard that's in the chamber, if there's a pin to spare.
+pub fn Booth.pin(edit self, id: Int) {
+  spec has_spare = (old @shards).count(shard => shard.is_pinned) < old @pins
+  claim @shards.size == old @shards.size and every i, shard in old @shards {
+    is_chosen = has_spare and shard.piece.id == id and shard.is_in_chamber
+    identical(@shards[i], if is_chosen { Shard { ..shard, is_pinned: true } } else { shard })
+  }
+
+  claim identical(self, Booth { ..old self, shards: @shards })
+
+  at = @position_of(id) else return
+  if @shards[at].is_in_chamber and @spare_pins() > 0 { @shards[at].is_pinned = true }
+}
+
+pub fn Booth.free(edit self, id: Int) {
+  claim @shards.size == old @shards.size and every i, shard in old @shards {
+    is_chosen = shard.piece.id == id
+    identical(@shards[i], if is_chosen { Shard { ..shard, is_pinned: false } } else { shard })
+  }
+
+  claim identical(self, Booth { ..old self, shards: @shards })
+
+  at = @position_of(id) else return
+  @shards[at].is_pinned = false
+}
+
 pub fn Booth.can_set_aside(self, id: Int) -> Bool {
   @shards.any(shard => shard.is_in_chamber and shard.piece.id != id)
 }
 
-// Moves a shard from the chamber to the drawer.
+// Moves a shard from the chamber to the drawer, and frees its pin.
 pub fn Booth.set_aside(edit self, id: Int) {
   spec leaves_glass = any other in old @shards { other.is_in_chamber and other.piece.id != id }
   claim identical(@shards, if leaves_glass { moved(old @shards, id, false) } else { old @shards })
   claim identical(self, Booth { ..old self, shards: @shards })
 
   at = @position_of(id) else return
-  if @can_set_aside(id) { @shards[at].is_in_chamber = false }
+  if not @can_set_aside(id) { return }
+  @shards[at].is_pinned = false
+  @shards[at].is_in_chamber = false
 }
 
 pub fn Booth.put_back(edit self, id: Int) {
@@ -327,9 +418,13 @@ pub fn Booth.put_back(edit self, id: Int) {
   @shards[at].is_in_chamber = true
 }
 
-// The same shards with the same records, but with one of them in the chamber or in the drawer.
+// The same shards with the same records, but with one of them in the chamber or in the drawer,
+// where it has no pin.
 spec fn moved(shards: [Shard], id: Int, is_in_chamber: Bool) -> [Shard] {
-  shards.map(shard => if shard.piece.id == id { Shard { ..shard, is_in_chamber } } else { shard })
+  shards.map(shard => {
+    is_pinned = shard.is_pinned and is_in_chamber
+    if shard.piece.id == id { Shard { ..shard, is_in_chamber, is_pinned } } else { shard }
+  })
 }
 
 // Only a shard that's in the drawer can be sold.

@@ -1,6 +1,7 @@
 import ./model
 import ./pattern { Pattern }
 import ./receipt { Reason }
+import ./tumble { Motion }
 
 fn turn(seed: Int) -> Tumble { Tumble { motion: :turn, seed } }
 
@@ -135,6 +136,61 @@ test "a saved game is refused if a number could come to name two shards" {
   expect json.try_decode<Booth>(saved.replace(`"next_id":4`, `"next_id":3`)) is none
 }
 
+test "a pinned shard stays still through a turn and a nudge, and the others move" {
+  tumble = Tumble { motion: each(Motion.all), seed: 5 }
+  var booth = Booth()
+  booth.pin(2)
+  for progress in [0.3, 0.6, 1.0] {
+    expect ids_moved(Booth().scene(), booth.scene_during(tumble, progress)) == [1, 3]
+  }
+
+  expect ids_moved(Booth().scene(), booth.show(tumble).scene) == [1, 3]
+  booth.free(2)
+  expect ids_moved(Booth().scene(), booth.show(tumble).scene) == [1, 2, 3]
+}
+
+fn ids_moved(before: Scene, after: Scene) -> List<Int> {
+  after.pieces.filter(piece => not before.pieces.has(piece)).map(piece => piece.id)
+}
+
+test "a shard is pinned only in the chamber, and only with a spare pin" {
+  var booth = Booth()
+  booth.set_aside(3)
+  for id in [3, 99, 1, 2] { booth.pin(id) }
+  expect booth.pinned_ids() == [1] and booth.spare_pins() == 0
+}
+
+test "setting a shard aside frees its pin, but the last shard stays and keeps it" {
+  var booth = Booth()
+  for id in 1..=3 {
+    booth.pin(id)
+    booth.set_aside(id)
+  }
+
+  for id in 1..=3 { booth.put_back(id) }
+  expect booth.pinned_ids() == [3]
+}
+
+test "the second pin costs $2, and only then is the third sold, for $20" {
+  var booth = booth_with(10_000)
+  expect not booth.buy(:pin(:third))
+  expect booth.buy(:pin(:second)) and booth.pins == 2 and booth.purse == 9800
+  expect not booth.buy(:pin(:second))
+  expect booth.buy(:pin(:third)) and booth.pins == 3 and booth.purse == 7800
+  expect not booth.buy(:pin(:second)) and not booth.buy(:pin(:third))
+}
+
+test "a saved game is refused if it uses a pin that it doesn't own, or has one in the drawer" {
+  all_pinned = json.encode(Booth()).replace(`"is_pinned":false`, `"is_pinned":true`)
+  expect json.try_decode<Booth>(all_pinned.replace(`"pins":1`, `"pins":3`)) is not none
+  expect json.try_decode<Booth>(all_pinned.replace(`"pins":1`, `"pins":2`)) is none
+
+  var booth = Booth()
+  booth.set_aside(1)
+  forged = json.encode(booth).replace(`false,"is_pinned":false`, `false,"is_pinned":true`)
+  expect json.try_decode<Booth>(forged) is none
+}
+
 type ShardNumber = Int where 1 <= it <= 8
 
 // Seeds are few, so that views come round again.
@@ -146,6 +202,8 @@ type Step =
   | set_aside(ShardNumber)
   | put_back(ShardNumber)
   | sell(ShardNumber)
+  | pin(ShardNumber)
+  | free(ShardNumber)
   | reload
 
 type Steps = List<Step> where it.size <= 30
@@ -177,6 +235,8 @@ fn take_step(edit booth: Booth, step: Step) -> Peep? {
     :set_aside(id) => booth.set_aside(id)
     :put_back(id) => booth.put_back(id)
     :sell(id) => booth.sell(id)
+    :pin(id) => booth.pin(id)
+    :free(id) => booth.free(id)
     :reload => {
       loaded = json.try_decode<Booth>(json.encode(booth)) else panic("the save can't be read")
       expect loaded == booth
