@@ -114,7 +114,7 @@ p, h1, h2, h3, figure { margin: 0 }
 }
 
 @media (max-width: 44rem) {
-  .booth > main { grid-template: "stage" "takings" "counter" "chamber" / minmax(0, 1fr) }
+  .booth > main { grid-template: "stage" "chamber" "takings" "counter" / minmax(0, 1fr) }
   .marquee, .booth > main { padding-inline: 0.7rem }
   .marquee { display: grid; grid-template: "title tools" "renown purse" / 1fr auto; gap: 0.2rem 0.6rem }
   .marquee h1 { grid-area: title; font-size: 1.8rem }

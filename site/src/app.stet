@@ -110,10 +110,10 @@ view Page() {
     }
     <main>
       <Eyepiece/>
+      <Chamber marked={@marked}/>
       <div class="takings" class.steady={game.is_wound}>
         if game.booth.last_peep is some(peep) { <Ticket peep={peep}/> } else { <Handbill/> }
       </div>
-      <Chamber marked={@marked}/>
       <div class="panel counter">
         <tabs.Tabs
           id="counter"

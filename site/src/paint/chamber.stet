@@ -4,10 +4,12 @@ import math { pi, tau }
 import ../rules/glass { Piece }
 import ../rules/optics { Mirrors, wedge_length }
 import ../rules/point { Point }
-import ../rules/sight { Scene }
+import ../rules/sight { Ring, Scene }
 import ../rules/tumble { chamber_center, chamber_radius }
 import ./shades { glow_of }
 import ./shards { outline, paint_chamber_floor, paint_glass }
+
+const brass = "#eec06a"
 
 // Fills a square canvas, and outlines the shard whose id is `marked`.
 pub fn paint_chamber(canvas: HTMLCanvasElement, scene: Scene, marked: Int?) {
@@ -24,6 +26,7 @@ pub fn paint_chamber(canvas: HTMLCanvasElement, scene: Scene, marked: Int?) {
   paint_chamber_floor(pen)
   paint_glass(pen, scene, square_around_chamber())
   paint_shadow(pen, scene.mirrors)
+  paint_rings(pen, scene.mirrors)
   for piece in scene.pieces {
     if piece.id == marked { paint_mark(pen, piece) }
   }
@@ -51,11 +54,37 @@ fn paint_shadow(pen: CanvasRenderingContext2D, mirrors: Mirrors) {
   add_wedge(pen, mirrors)
   pen.fill(:evenodd)
 
-  pen.stroke_style = "#eec06a"
+  pen.stroke_style = brass
   pen.line_width = 16
   pen.begin_path()
   add_wedge(pen, mirrors)
   pen.stroke()
+}
+
+// Each ring ends at a line across the wedge, and has its name beside the left mirror.
+fn paint_rings(pen: CanvasRenderingContext2D, mirrors: Mirrors) {
+  half = mirrors.radians() / 2.0
+  pen.stroke_style = brass
+  pen.fill_style = brass
+  pen.line_width = 10
+  pen.font = "72px sans-serif"
+  pen.text_align = :right
+  pen.text_baseline = :middle
+  var start = 0.0
+  for ring in Ring.all {
+    end = F64(wedge_length * ring.end_percent / 100)
+    pen.begin_path()
+    pen.arc(0, 0, end, pi / 2.0 - half, pi / 2.0 + half)
+    pen.stroke()
+
+    // The chamber's y axis points up, which would turn the letters over.
+    beside = Point.polar((start + end) / 2.0, pi / 2.0 + half)
+    pen.save()
+    pen.scale(1, -1)
+    pen.fill_text(ring.name, beside.x - 40.0, -beside.y)
+    pen.restore()
+    start = end
+  }
 }
 
 fn paint_mark(pen: CanvasRenderingContext2D, piece: Piece) {

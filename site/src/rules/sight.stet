@@ -9,8 +9,13 @@ import ./point { Point }
 pub data Scene { pieces: List<Piece>, mirrors: Mirrors, lamp: Lamp }
 pub Scene is Json
 
-// The picture is divided into three rings, by distance from its middle.
-pub type Ring = heart | middle | rim
+// The picture is divided into three rings, by distance from its middle. `end_percent` is how far
+// out each one goes.
+pub table Ring | end_percent: Int {
+  heart        | 45
+  middle       | 75
+  rim          | 100
+}
 
 pub data Layer { id: Int, color: Color }
 
@@ -57,7 +62,8 @@ fn Pane.covers(self, spot: Spot) -> Bool { spot.point().is_inside(@corners) }
 
 fn ring_of(spot: Spot) -> Ring {
   percent = (spot.x * spot.x + spot.y * spot.y).isqrt() * 100 / wedge_length
-  if percent < 45 { :heart } else if percent < 75 { :middle } else { :rim }
+  if percent < Ring.heart.end_percent { return :heart }
+  if percent < Ring.middle.end_percent { :middle } else { :rim }
 }
 
 fn layers_over(panes: [Pane], spot: Spot) -> List<Layer> {

@@ -1,5 +1,5 @@
-.chamber { grid-template-columns: 8.6rem 1fr; align-items: center; gap: 0.7rem; padding: 0.6rem }
-canvas { width: 100%; aspect-ratio: 1; border-radius: 50%; box-shadow: 0 0 0 2px #8a5a1c }
-div { display: grid; gap: 0.2rem }
+.chamber { gap: 0.25rem; padding: 0.4rem 0.6rem 0.5rem }
+canvas { justify-self: center; width: clamp(260px, 100%, 280px); aspect-ratio: 1; border-radius: 50%; box-shadow: 0 0 0 2px #8a5a1c }
+.figures { display: flex; justify-content: space-between }
 p { font-size: 0.82rem; line-height: 1.25 }
 small { color: var(--faded); font-size: 0.78rem; line-height: 1.25 }

@@ -18,19 +18,19 @@ pub view Chamber(marked: Int?) {
   }
 
   <section class="panel chamber">
+    <h2>"The chamber"</h2>
     <canvas
       role="img"
       aria-label="The chamber, with the wedge lit"
       on.mount={
-        sharpen(element, 150)
+        sharpen(element, 280)
         @canvas = element
       }
     ></canvas>
-    <div>
-      <h2>"The chamber"</h2>
+    <div class="figures">
       <p><b>"{@seen} of {@resting.pieces.size}"</b> " in the wedge"</p>
       <p><b>"{@sight.mud_percent()}%"</b> " mud"</p>
-      <small>"Only glass in the lit wedge earns."</small>
     </div>
+    <small>"Only glass in the lit wedge earns."</small>
   </section>
 }

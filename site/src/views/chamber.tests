@@ -1,5 +1,5 @@
 import test_tabs { BrowserTab, css, role }
-import ../helpers { booth_of, open_booth }
+import ../helpers { booth_of, booth_with, open_booth }
 import ../rules/optics { Mirrors }
 import ../rules/samples { gem }
 
@@ -34,4 +34,37 @@ test "the lit wedge is as wide as a sector, for each pair of mirrors" {
   tab = open_booth(booth_of([gem(0, :ruby, side * x, y)], mirrors: mirrors))
   expect redness(tab, side * (x - 40.0), y) > 200
   expect 70 < redness(tab, side * (x + 40.0), y) < 110
+}
+
+test "a line crosses the wedge where each ring ends" {
+  tab = open_booth(booth_of([gem(0, :ruby, 480.0, 300.0)]))
+  for y in [450.0, 750.0] {
+    expect redness(tab, 0.0, y) > 150
+    expect redness(tab, 0.0, y - 25.0) < 100 and redness(tab, 0.0, y + 25.0) < 100
+  }
+}
+
+test "the picture is at least 260 pixels wide, and inside its panel, in any window" {
+  tab = open_booth(booth_with(0))
+  for width in [320, 360, 720, 820, 1280] {
+    tab.resize(width, 800)
+    expect tab.bounding_box(css(".chamber canvas")).width >= 260.0
+    expect not tab.overflows_horizontally(css("html, .chamber"))
+  }
+}
+
+test "on a phone the picture is above the ticket, and fits on the screen with Turn" {
+  (width, height) = each((320, 568), (360, 640), (390, 800))
+  var booth = booth_with(200)
+  booth.buy(:clockwork)
+  tab = open_booth(booth)
+  tab.resize(width, height)
+  picture = css(".chamber canvas")
+  unscrolled = tab.bounding_box(picture)
+  tab.scroll_by(css(".barrel"), 0.0, (unscrolled.y + unscrolled.height).ceil() - F64(height))
+
+  // The purse stays at the top of the screen, and mustn't cover the button.
+  (purse, box) = (tab.bounding_box(css(".marquee")), tab.bounding_box(picture))
+  expect purse.y + purse.height <= tab.bounding_box("Turn").y < box.y
+  expect box.y + box.height <= min(F64(height), tab.bounding_box(css(".ticket")).y)
 }
