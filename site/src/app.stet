@@ -28,6 +28,7 @@ claim never uses Booth.new except [game.start_over, game.saved]
 claim never uses Storage.set except [
   game.collect,
   game.buy,
+  game.toggle_pin,
   game.fit_mirrors,
   game.set_aside,
   game.put_back,
@@ -38,6 +39,7 @@ claim never uses Storage.set except [
 
 // Nor can another control borrow one of them.
 claim never uses game.buy except [shop.ForSale]
+claim never uses game.toggle_pin except [Chamber]
 claim never uses game.fit_mirrors except [shop.MirrorsTile]
 claim never uses game.set_aside except [ledger.Cell]
 claim never uses game.put_back except [ledger.Drawer]
@@ -56,7 +58,7 @@ table Counter | label: Str {
 
 var counter = Counter.shop
 
-// The shard whose row is being pointed at.
+// The shard whose row is being pointed at, or that has the focus in the chamber.
 var marked: Int? = none
 
 // A row that's taken away never hears the pointer or the focus leave it.
@@ -110,7 +112,7 @@ view Page() {
     }
     <main>
       <Eyepiece/>
-      <Chamber marked={@marked}/>
+      <Chamber marked={@marked} on.point={@marked = value}/>
       <div class="takings" class.steady={game.is_wound}>
         if game.booth.last_peep is some(peep) { <Ticket peep={peep}/> } else { <Handbill/> }
       </div>

@@ -76,6 +76,8 @@ test "each button saves just what its one action gives" {
   expect_click_to_save(tab, "Buy Oil lamp for $1.40", booth)
   booth.buy(:glass(Glass { color: :rose, cut: :petal }))
   expect_click_to_save(tab, "Buy Rose petal for $1.60", booth)
+  booth.buy(:pin(:second))
+  expect_click_to_save(tab, "Buy a second pin for $2.00", booth)
 
   expect_click_to_save(tab, "Shards", booth)
   booth.set_aside(1)

@@ -126,6 +126,19 @@ pub fn buy(ware: Ware) {
   if ware == :clockwork { @is_wound = true }
 }
 
+// Pins a loose shard or frees a pinned one, or else says why not.
+pub fn toggle_pin(id: Int) {
+  if @is_turning {
+    toasts.show("Wait for the tube to stop before you pin or free a shard.")
+  } else if @booth.pinned_ids().has(id) {
+    @saved.change(it => it.free(id))
+  } else if @booth.spare_pins() > 0 {
+    @saved.change(it => it.pin(id))
+  } else {
+    toasts.show("You have no pin to spare. Free a pinned shard first.")
+  }
+}
+
 pub fn fit_mirrors(mirrors: Mirrors) { @saved.change(it => it.fit_mirrors(mirrors)) }
 pub fn set_aside(id: Int) { @saved.change(it => it.set_aside(id)) }
 pub fn put_back(id: Int) { @saved.change(it => it.put_back(id)) }

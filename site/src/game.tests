@@ -86,6 +86,9 @@ test "looking around the counter saves nothing" {
       tab.focus(button)
     }
 
+    tab.hover(css(".chamber canvas"))
+    tab.focus("Pin Green slab no. 1")
+
     // The clockwork is switched off again before its first turn.
     for _ in 0..2 { tab.click("Clockwork") }
     tab.reload()

@@ -1,6 +1,10 @@
-// The words on a receipt.
+// The words on a receipt, and the names of shards.
 import ./rules/album { Peep }
+import ./rules/glass { Glass }
 import ./rules/receipt { Reason }
+
+// The number tells twins apart.
+pub fn full_name(id: Int, glass: Glass) -> Text { "{glass.label()} no. {id}" }
 
 // What a line is for, and the rate that it's worked out at, if it has one.
 pub fn describe(reason: Reason) -> (Text, Text) {

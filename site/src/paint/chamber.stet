@@ -11,8 +11,19 @@ import ./shards { outline, paint_chamber_floor, paint_glass }
 
 const brass = "#eec06a"
 
-// Fills a square canvas, and outlines the shard whose id is `marked`.
-pub fn paint_chamber(canvas: HTMLCanvasElement, scene: Scene, marked: Int?) {
+// Where a point lies in the picture, which runs from 0 to 1 across and down.
+pub fn to_picture(point: Point) -> Point {
+  offset = (point - chamber_center) / (2.0 * chamber_radius)
+  Point { x: 0.5 + offset.x, y: 0.5 - offset.y }
+}
+
+pub fn from_picture(place: Point) -> Point {
+  chamber_center + Point { x: place.x - 0.5, y: 0.5 - place.y } * (2.0 * chamber_radius)
+}
+
+// Fills a square canvas. It puts a pin in the shards whose ids are `pinned`, and outlines the one
+// that's `marked`.
+pub fn paint_chamber(canvas: HTMLCanvasElement, scene: Scene, pinned: [Int], marked: Int?) {
   pen = canvas.get_context("2d") else return
   radius = F64(canvas.width) / 2.0
   pen.reset()
@@ -29,6 +40,7 @@ pub fn paint_chamber(canvas: HTMLCanvasElement, scene: Scene, marked: Int?) {
   paint_rings(pen, scene.mirrors)
   for piece in scene.pieces {
     if piece.id == marked { paint_mark(pen, piece) }
+    if pinned.has(piece.id) { paint_pin(pen, piece.at) }
   }
 }
 
@@ -92,5 +104,16 @@ fn paint_mark(pen: CanvasRenderingContext2D, piece: Piece) {
   pen.line_width = 30
   pen.begin_path()
   outline(pen, piece.corners())
+  pen.stroke()
+}
+
+// A white head with a dark edge shows on glass of any color.
+fn paint_pin(pen: CanvasRenderingContext2D, at: Point) {
+  pen.fill_style = "white"
+  pen.stroke_style = "#160d1c"
+  pen.line_width = 16
+  pen.begin_path()
+  pen.arc(at.x, at.y, 40, 0, tau)
+  pen.fill()
   pen.stroke()
 }

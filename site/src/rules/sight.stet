@@ -116,6 +116,12 @@ pub fn Scene.sight(self) -> Sight {
   look(@pieces.map(pane), @mirrors, @lamp)
 }
 
+// The shard that a tap on this point takes. In a tie that's the later one, which is painted on top.
+pub fn Scene.shard_at(self, point: Point) -> Int? {
+  under = @pieces.filter(piece => point.is_inside(piece.corners())).reversed()
+  under.min_by(piece => (piece.at - point).length())?.id
+}
+
 // If two chambers have the same glass at every spot in the wedge, they give the same sight,
 // whatever lies outside it.
 pub proof fn only_the_wedge_counts(one: [Pane], other: [Pane], mirrors: Mirrors, lamp: Lamp) {

@@ -1,3 +1,4 @@
+import ./glass { Glass }
 import ./samples { Scattered, gem, scatter, scene_of }
 
 fn tint_of(colors: [Color], lamp: Lamp) -> Tint {
@@ -47,4 +48,15 @@ test "leaving a shard out of a sight is the same as taking it out of the chamber
   rest = pieces.filter(piece => piece.id != 0)
   expect scene_of(pieces, lamp: lamp).sight().without(0).areas()
     == scene_of(rest, lamp: lamp).sight().areas()
+}
+
+test "a tap takes the shard under it whose middle is nearest, or the top one in a tie" {
+  scene = scene_of([gem(1, :ruby, 0.0, 400.0), gem(2, :opal, 0.0, 500.0)])
+  expect [440.0, 460.0, 450.0].map(y => scene.shard_at(Point { y })) == [some(1), some(2), some(2)]
+  expect scene.shard_at(Point { y: 700.0 }) is none
+}
+
+test "a tap doesn't take a shard that it misses, however near its middle is" {
+  sliver = Piece { id: 2, glass: Glass { color: :aqua, cut: :sliver }, at: Point { y: 600.0 } }
+  expect scene_of([gem(1, :ruby, 0.0, 400.0), sliver]).shard_at(Point { y: 520.0 }) == 1
 }

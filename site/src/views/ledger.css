@@ -9,6 +9,8 @@
 .name { display: inline-flex; align-items: center; gap: 0.3rem; line-height: 1.15; vertical-align: middle; white-space: normal }
 .name :global(svg) { flex: none; width: 1.4rem; height: 1.4rem }
 .name small { color: var(--faded); font-size: inherit; white-space: nowrap }
+.pinned { display: inline-flex; margin-inline-start: 0.2rem; color: var(--brass); vertical-align: top }
+.pinned :global(svg) { width: 0.9rem; height: 0.9rem; fill: currentColor }
 .loss { color: #ff9488 }
 
 .drawer { display: grid; gap: 0.4rem }

@@ -7,10 +7,21 @@ import ../money { money, signed_tenths }
 import ../rules/booth { Shard }
 import ../rules/credit { recent_peeps }
 import ../rules/glass { Glass }
+import ../wording { full_name }
 import ./swatches { ShardIcon }
 
 // A shard that has had no peeps yet has no averages.
-data Entry { id: Int, glass: Glass, name: Text, seen: Int?, mud: Int?, adds: Int?, earned: Int }
+data Entry {
+  id: Int,
+  glass: Glass,
+  name: Text,
+  is_pinned: Bool,
+  seen: Int?,
+  mud: Int?,
+  adds: Int?,
+  earned: Int,
+}
+
 Entry is fields.Fields
 
 fn entry_for(shard: Shard) -> Entry {
@@ -20,15 +31,13 @@ fn entry_for(shard: Shard) -> Entry {
     id: shard.piece.id,
     glass: shard.piece.glass,
     name: shard.piece.glass.label(),
+    is_pinned: shard.is_pinned,
     seen: if is_tried { record.seen_percent() } else { none },
     mud: if is_tried { record.mud_percent() } else { none },
     adds: if is_tried { record.gain_tenths() } else { none },
     earned: record.earned,
   }
 }
-
-// The number tells twins apart.
-fn full_name(id: Int, glass: Glass) -> Text { "{glass.label()} no. {id}" }
 
 // `on.point` gives the id of the shard whose row has the pointer or the focus.
 pub view Ledger(on.point: Int?) {
@@ -93,7 +102,12 @@ view Cell(entry: Entry, field: Text) {
 view Name(entry: Entry) {
   <span class="name">
     <ShardIcon glass={entry.glass} id={entry.id}/>
-    <span>"{entry.name} " <small>"no. {entry.id}"</small></span>
+    <span>
+      "{entry.name} " <small>"no. {entry.id}"</small>
+      if entry.is_pinned {
+        <span class="pinned" role="img" aria-label="Pinned"><Icon name={icons.pin}/></span>
+      }
+    </span>
   </span>
 }
 

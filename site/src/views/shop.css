@@ -57,12 +57,12 @@ button.tile:enabled:hover { background: #43304f }
 .glass .price { grid-area: price; font-size: 0.9rem }
 .glass small { grid-area: facts; padding-inline-start: 0.15rem }
 
-.clockwork .tile { display: flex; align-items: center; gap: 0.5rem; padding-inline: 0.6rem; font-size: 0.8rem }
-.clockwork .price { margin-inline-start: auto }
+.sundry .tile { display: flex; align-items: center; gap: 0.5rem; padding-inline: 0.6rem; font-size: 0.8rem }
+.sundry .price { margin-inline-start: auto }
 
 @media (48rem < width <= 70rem) {
   .shop { grid-template-columns: 1fr 1fr; column-gap: 1.2rem; align-items: start }
-  section:first-child { grid-row: span 3 }
+  section:first-child { grid-row: span 4 }
 }
 
 @media (max-width: 30rem) {

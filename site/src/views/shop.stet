@@ -1,8 +1,8 @@
-// Glass, mirrors and lamps for sale.
+// Glass, mirrors, lamps and pins for sale.
 import icons { Icon }
 import ../game
 import ../money { money }
-import ../rules/booth { Ware, most_shards }
+import ../rules/booth { Pin, Ware, most_shards }
 import ../rules/glass { Color, Cut, Glass }
 import ../rules/optics { Lamp, Mirrors }
 import ./swatches { MirrorsIcon, ShardIcon }
@@ -24,8 +24,18 @@ pub view Shop() {
         for lamp in Lamp.all { <LampTile lamp={lamp}/> }
       </div>
     </section>
+    // Each pin has a button of its own, so that a double click doesn't buy both.
+    for pin in Pin.all.filter(pin => game.booth.has_use_for(:pin(pin))) {
+      <div class="shelf sundry">
+        <ForSale ware={:pin(pin)} name="a {pin.name} pin">
+          <Icon name={icons.pin}/>
+          <b>"A {pin.name} pin"</b>
+          <small>"Holds another shard still"</small>
+        </ForSale>
+      </div>
+    }
     if game.booth.has_use_for(:clockwork) {
-      <div class="shelf clockwork">
+      <div class="shelf sundry">
         <ForSale ware={:clockwork} name="a clockwork crank">
           <Icon name={icons.cog}/>
           <b>"Clockwork crank"</b>

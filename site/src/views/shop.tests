@@ -35,6 +35,16 @@ test "a brighter lamp takes the dimmer ones off sale, and shows on the next tick
   expect tab.has_text(css(".ticket"), "Gas mantle +40%")
 }
 
+test "a double click buys one pin, and neither the next nor the clockwork" {
+  tab = open_booth(booth_with(3000))
+  expect tab.texts(css(".sundry b")) == ["A second pin", "Clockwork crank"]
+  tab.double_click("Buy a second pin for $2.00")
+  expect purse(tab) == "$28.00" and saved_booth(tab).pins == 2
+  wait(1s)
+  tab.double_click("Buy a third pin for $20.00")
+  expect purse(tab) == "$8.00" and tab.texts(css(".sundry b")) == ["Clockwork crank"]
+}
+
 test "glass that's bought in mid-turn is paid for, and is in the view that's scored" {
   tab = open_booth(booth_with(60))
   tab.click("Turn")
