@@ -55,7 +55,10 @@ fn expect_one_peep_apart(before: Booth, after: Booth) {
   expect peep.scene == after.scene() and peep.pattern == pattern_of(sight)
   expect peep.viewer == before.next_viewer and after.next_viewer != peep.viewer
   expect peep.receipt == charge(sight, peep.viewer.favorite, times_seen)
-  expect after.purse - before.purse == after.takings - before.takings == peep.paid()
+  var orders = copy before.orders
+  fees = orders.fill(peep)
+  expect after.purse - before.purse - fees == after.takings - before.takings == peep.paid()
+  expect after.orders == orders and after.pins == before.pins
   expect after.memory.patterns == before.memory.patterns + [peep.pattern]
   expect after.album.peeps == (before.album.peeps + [peep]).sorted_by(kept => -kept.paid())
   expect after.mirrors == before.mirrors and after.owned_mirrors == before.owned_mirrors

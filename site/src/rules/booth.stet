@@ -1,6 +1,7 @@
 // The whole of a game: what the player owns, and every way in which that can change.
 import json { Json }
 import ./album { Album, Peep, filed }
+import ./commission { OrderBook, fees_for, is_filled_by }
 import ./credit { Record, credit_shards }
 import ./glass { Color, Cut, Glass, Piece }
 import ./optics { Lamp, Mirrors }
@@ -41,6 +42,7 @@ pub type Booth {
   pub readonly next_viewer: Viewer = :farmer,
   pub readonly memory: Memory = Memory(),
   pub readonly album: Album = Album(),
+  pub readonly orders: OrderBook = OrderBook(),
   pub readonly last_peep: Peep? = none,
   pub readonly peep_count: Size = 0,
   pub readonly takings: Size = 0,
@@ -77,21 +79,22 @@ pub type Booth {
   claim every method except [show] {
     identical(@memory, old @memory)
       and identical(@album, old @album)
+      and identical(@orders, old @orders)
       and identical(@last_peep, old @last_peep)
       and @next_viewer == old @next_viewer
       and @peep_count == old @peep_count
       and @takings == old @takings
   }
 
-  // Money and glass change hands only for a ticket, a purchase or a sale.
+  // Money and glass change hands only for a ticket, a fee, a purchase or a sale.
   claim every method except [show, buy, sell] {
     @purse == old @purse and glass_in(@shards) == glass_in(old @shards)
   }
 
-  // No run of trades makes a player richer. Only takings do.
+  // No run of trades makes a player richer. Only takings and fees do.
   claim every method {
-    @purse + resale_value(@shards) - @takings
-      <= old @purse + resale_value(old @shards) - old @takings
+    @purse + resale_value(@shards) - @takings - fees_for(@orders.filled)
+      <= old @purse + resale_value(old @shards) - old @takings - fees_for(old @orders.filled)
   }
 
   // The booth's standing never falls.
@@ -162,8 +165,12 @@ fn in_chamber(shards: [Shard]) -> List<Piece> {
 
 // Tumbles the chamber, and has the next viewer look and pay.
 pub fn Booth.show(edit self, tumble: Tumble) -> Peep {
-  // The purse gets the sum of the reasons that are listed, and nothing else.
-  claim @purse == old @purse + result.receipt.lines.sum(line => line.cents)
+  // The purse gets the sum of the reasons that are listed, the fee for each commission that has
+  // just been filled, and nothing else.
+  claim @purse - old @purse
+    == result.receipt.lines.sum(line => line.cents)
+      + fees_for(@orders.filled)
+      - fees_for(old @orders.filled)
   claim @takings == old @takings + result.paid() and result.paid() >= 0
   claim identical(@last_peep, some(result))
 
@@ -178,6 +185,10 @@ pub fn Booth.show(edit self, tumble: Tumble) -> Peep {
     (old @memory.patterns).count(seen => seen == result.pattern),
   )
   claim @memory.patterns == latest(old @memory.patterns + [result.pattern])
+
+  // It fills the commissions on offer that it matches, unless the crowd has seen it lately.
+  claim is_filled_by(@orders, old @orders, result)
+  claim result.receipt.is_repeat() == (old @memory.patterns).has(result.pattern)
 
   // The peep goes in the album, unless every one that's there paid as much.
   claim (any kept in @album.peeps { identical(kept, result) })
@@ -223,7 +234,8 @@ pub fn Booth.show(edit self, tumble: Tumble) -> Peep {
   peep = Peep { number: @peep_count + 1, viewer: @next_viewer, scene, pattern, receipt }
 
   record_credits(edit @shards, sight, max(peep.paid() - door_price, 0))
-  @purse += peep.paid()
+  fees = @orders.fill(peep)
+  @purse += peep.paid() + fees
   @takings += peep.paid()
   @peep_count += 1
   @memory.remember(pattern)

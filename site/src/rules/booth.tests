@@ -26,7 +26,8 @@ test "the purse, the shards' records and the album all agree with the receipts" 
 ) {
   var booth = Booth(), peeps = List<Peep>()
   for tumble in tumbles { peeps.push(booth.show(tumble)) }
-  expect booth.purse == peeps.sum(peep => peep.paid()) and booth.peep_count == peeps.size
+  fees = model.fees_for_each(peeps.map(peep => peep.pattern)).sum()
+  expect booth.purse == peeps.sum(peep => peep.paid()) + fees and booth.peep_count == peeps.size
   expect booth.shards.sum(shard => shard.record.earned)
     == peeps.sum(peep => max(peep.paid() - 1, 0))
   expect booth.album.peeps == peeps.sorted_by(peep => -peep.paid())[..min(peeps.size, 9)]
@@ -211,7 +212,7 @@ type Steps = List<Step> where it.size <= 30
 fn expect_tickets_to_match_model(steps: [Step]) {
   var booth = booth_with(1_000_000), peeps = List<Peep>(), patterns = List<Pattern>()
   for step in steps {
-    viewer = booth.next_viewer
+    (viewer, purse) = (booth.next_viewer, booth.purse)
     peep = take_step(edit booth, step) else continue
     covered = model.survey(peep.scene)
     pattern = model.pattern_for(peep.scene, covered)
@@ -220,6 +221,7 @@ fn expect_tickets_to_match_model(steps: [Step]) {
     expect peep.receipt.lines == model.ticket_for(peep.scene, covered, viewer.favorite, repeats)
     patterns.push(pattern)
     peeps.push(peep)
+    expect model.fees_for_each(patterns).last() == booth.purse - purse - peep.paid()
   }
 
   expect booth.album.peeps == peeps.sorted_by(peep => -peep.paid())[..min(peeps.size, 9)]

@@ -105,3 +105,31 @@ fn write(edit lines: List<Line>, reason: Reason, cents: Int) {
 fn so_far(lines: [Line]) -> Int { lines.sum(line => line.cents) }
 fn percent_more(lines: [Line], percent: Int) -> Int { (so_far(lines) * percent + 99) / 100 }
 fn scaled(appeal: Int, area: Int) -> Int { (appeal * area.isqrt() + 13) / 14 }
+
+// The commissions as the owner wrote them: reflections, heart, middle and rim, and then the fee.
+const commissions: List<(Text, Int)> = [
+  ("6 green any amber", 30), ("6 amber green aqua", 100), ("8 lemon any aqua", 200),
+  ("8 lemon amber any", 300), ("10 rose lemon green", 800), ("6 aqua rose cobalt", 1500),
+  ("12 cobalt lemon cobalt", 3000), ("8 violet cobalt rose", 5000),
+  ("16 opal violet cobalt", 10_000), ("24 ruby opal ruby", 25_000),
+]
+
+// The fees that each peep of a game earns, given all of its patterns from the start.
+pub fn fees_for_each(patterns: [Pattern]) -> List<Int> {
+  var unfilled = copy commissions, fees = List<Int>()
+  for i, pattern in patterns {
+    is_fresh = not patterns[max(i - 12, 0)..i].has(pattern)
+    won = unfilled[..min(unfilled.size, 3)].filter(row => is_fresh and asks_for(row.0, pattern))
+    unfilled.retain(row => not won.has(row))
+    fees.push(won.sum(row => row.1))
+  }
+
+  fees
+}
+
+fn asks_for(row: Str, pattern: Pattern) -> Bool {
+  words = row.split(' ').list()
+  rings = [pattern.heart, pattern.middle, pattern.rim]
+  words[0] == "{pattern.mirrors.sectors}"
+    and 3.all_below(i => words[i + 1] == "any" or words[i + 1] == (rings[i]?.name else "empty"))
+}

@@ -31,6 +31,8 @@ pub Reason is Json
 pub Line is Json
 pub Receipt is Json
 
+pub fn Receipt.is_repeat(self) -> Bool { @lines.any(line => line.reason is :repeat(_) | :refund) }
+
 // A reason that's worth nothing isn't listed.
 fn Receipt.add(edit self, reason: Reason, cents: Int) {
   claim @total == old @total + cents
@@ -45,6 +47,7 @@ pub fn charge(sight: Sight, favorite: Color, repeats: Size) -> Receipt {
   // The booth never pays anyone to look.
   claim result.total >= 0
   claim result.total == payment(appraise(sight, favorite).total, repeats)
+  claim result.is_repeat() == (repeats > 0)
 
   glass = appraise(sight, favorite)
   worth = glass.total

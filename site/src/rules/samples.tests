@@ -1,7 +1,11 @@
 // Shards and scenes for the other tests to use.
+import ./album { Peep }
+import ./commission { Commission, OrderBook }
 import ./glass { Color, Cut, Glass, Piece }
 import ./optics { Lamp, Mirrors }
+import ./pattern { Pattern }
 import ./point { Point }
+import ./receipt { charge }
 import ./sight { Scene }
 
 pub fn gem(id: Int, color: Color, x: F64, y: F64) -> Piece {
@@ -22,4 +26,21 @@ pub fn scatter(shards: [Scattered]) -> List<Piece> {
     at: Point { x: F64(shards[id].x) * 4.0, y: F64(shards[id].y) * 4.0 },
     angle: F64(shards[id].angle),
   })
+}
+
+// A peep that's said to have this pattern, though its wedge is empty.
+pub fn peep_of(pattern: Pattern, number: Int = 0, repeats: Size = 0) -> Peep {
+  scene = scene_of([], mirrors: :twenty_four)
+  Peep { number, viewer: :twins, scene, pattern, receipt: charge(scene.sight(), :green, repeats) }
+}
+
+pub fn asked_for(wanted: Commission) -> Pattern {
+  Pattern { mirrors: wanted.mirrors, heart: wanted.heart, middle: wanted.middle, rim: wanted.rim }
+}
+
+// A book in which the first few commissions are filled.
+pub fn book_with(filled: Size) -> OrderBook {
+  var book = OrderBook()
+  for wanted in Commission.all[..filled] { _ = book.fill(peep_of(asked_for(wanted))) }
+  book
 }
