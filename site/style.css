@@ -125,6 +125,7 @@ p, h1, h2, h3, figure { margin: 0 }
   /* The title scrolls away, and the purse stays in sight of the shop. */
   .marquee { position: sticky; top: -2.4rem; z-index: 5; margin-bottom: 0.3rem; padding-bottom: 0.4rem; background: var(--night) }
 
-  /* Tickets differ in length, and the clockwork mustn't move the shop from under a finger. */
-  .takings.steady { min-height: 31rem }
+  /* Tickets differ in length, and the clockwork mustn't move the shop from under a finger. Nor
+     must it as it stops for a slip. */
+  .takings.steady, .takings:has(.slip) { min-height: 35rem }
 }

@@ -17,6 +17,7 @@ import ./views/help { Help }
 import ./views/ledger { Ledger }
 import ./views/renown { PrizeGiving, Renown }
 import ./views/shop { Shop }
+import ./views/slip { Slip }
 import ./views/ticket { Handbill, Ticket }
 
 // Apart from the first, a new booth comes only from starting over, once the player has said yes.
@@ -114,6 +115,9 @@ view Page() {
       <Eyepiece/>
       <Chamber marked={@marked} on.point={@marked = value}/>
       <div class="takings" class.steady={game.is_wound}>
+        <div role="status">
+          if game.booth.last_peep is some(peep) { <Slip orders={game.booth.orders} peep={peep}/> }
+        </div>
         if game.booth.last_peep is some(peep) { <Ticket peep={peep}/> } else { <Handbill/> }
       </div>
       <div class="panel counter">

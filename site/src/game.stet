@@ -104,6 +104,15 @@ task clockwork {
   play(:turn)
 }
 
+live filled_count = @booth.orders.filled.size
+
+// Filling a commission stops the clockwork in every tab, or its next turn would take the slip away.
+task stop_for_slip {
+  restart on @filled_count
+
+  @is_wound = false
+}
+
 pub fn wind(is_on: Bool) { @is_wound = is_on and @booth.has_clockwork }
 
 pub fn start_over() {

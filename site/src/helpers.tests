@@ -5,6 +5,7 @@ import test_tabs { BrowserTab, css, open_blank_tab, wait }
 import ./rules/booth { Booth, Shard }
 import ./rules/glass { Color, Cut, Glass, Piece }
 import ./rules/optics { Lamp, Mirrors }
+import ./rules/samples { book_with, gem }
 import ./rules/tumble { Tumble }
 
 // Only the rules can change a purse, so this edits a saved game as a cheat would.
@@ -64,6 +65,32 @@ pub fn booth_of(pieces: [Piece], mirrors: Mirrors = :six, lamp: Lamp = :candle) 
       mirrors,
       Mirrors.all,
       lamp,
+    )
+  )
+}
+
+// A booth with just three gems, all pinned on the wedge's center line, and its first few commissions
+// filled.
+pub fn three_gems(
+  colors: [Color],
+  mirrors: Mirrors = :six,
+  lamp: Lamp = :candle,
+  spacing: F64 = 250.0,
+  filled: Size = 0,
+) -> Booth {
+  shards = List.filled_by(3, i => Shard {
+    piece: gem(i + 1, colors[i], 0.0, 600.0 + F64(i - 1) * spacing),
+    is_pinned: true,
+  })
+
+  json.decode<Booth>(
+    json.fill(
+      `{"shards":?, "mirrors":?, "owned_mirrors":?, "lamp":?, "orders":?, "pins":3, "next_id":4}`,
+      shards,
+      mirrors,
+      Mirrors.all,
+      lamp,
+      book_with(filled),
     )
   )
 }

@@ -1,5 +1,6 @@
 // The words on a receipt, and the names of shards.
 import ./rules/album { Peep }
+import ./rules/commission { Commission }
 import ./rules/glass { Glass }
 import ./rules/receipt { Reason }
 
@@ -20,6 +21,11 @@ pub fn describe(reason: Reason) -> (Text, Text) {
     :repeat(times) => ("Seen lately", "pays 1/{times + 1}")
     :refund => ("Nothing again", "penny back")
   }
+}
+
+pub fn why_unfilled(commission: Commission) -> Text {
+  who: Text = if commission == :zora { commission.patron } else { "The {commission.name}" }
+  "{who} wants a pattern that hasn't been seen lately."
 }
 
 // What the viewer says, which is about whatever mattered most to the payment.
@@ -58,6 +64,7 @@ fn remarks_on(reasons: [Reason]) -> List<Text> {
   ["Well, I never.", "How is it done?", "Pretty as a church window.", "Better than the pig race."]
 }
 
+expect why_unfilled(:zora).starts_with("Madame Zora wants")
 expect describe(:overlaps(1)) == ("Overlaps", "1 blend")
 expect describe(:repeat(2)) == ("Seen lately", "pays 1/3")
 expect remarks_on([:door, :clear(:ruby), :mud(60), :fresh]).has("Like old gravy.")
