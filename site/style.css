@@ -96,7 +96,8 @@ p, h1, h2, h3, figure { margin: 0 }
 .hint b { color: var(--cream) }
 
 .counter { grid-template-columns: minmax(0, 1fr); padding-top: 0.2rem }
-.counter [role="tab"] { flex: 1; justify-content: center; font: 600 1.1rem var(--font-heading) }
+.counter [role="tablist"] { gap: 0 }
+.counter [role="tab"] { flex: auto; justify-content: center; padding-inline: 0.2rem; font: 600 min(1.1rem, 4.6vw) var(--font-heading) }
 .counter [role="tabpanel"] { margin: 0; padding: 0.1rem 0 0 }
 
 .tools { display: flex; gap: 0.2rem }

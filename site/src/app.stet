@@ -11,6 +11,7 @@ import ./keys { Shortcut }
 import ./money { money }
 import ./rules/booth { Booth }
 import ./views/chamber { Chamber }
+import ./views/commissions { Commissions }
 import ./views/eyepiece { Eyepiece }
 import ./views/gallery { Gallery }
 import ./views/help { Help }
@@ -54,6 +55,7 @@ claim never uses game.play except [Eyepiece, run, game.clockwork, game.stand_sti
 table Counter | label: Str {
   shop        | "Shop"
   shards      | "Shards"
+  commissions | "Commissions"
   album       | "Album"
 }
 
@@ -137,6 +139,7 @@ view Page() {
           match @counter {
             :shop => <Shop/>
             :shards => <Ledger on.point={@marked = value}/>
+            :commissions => <Commissions orders={game.booth.orders} resting={game.booth.scene()}/>
             :album => <Gallery album={game.booth.album}/>
           }
         </tabs.Panel>

@@ -134,9 +134,10 @@ test "every part of the counter fits a phone, a tablet and a laptop" {
   tab = open_booth(grown_booth([:cobalt, :violet, :ruby], :twenty_four, :arc, 30))
   for width in [360, 820, 1280] {
     tab.resize(width, 800)
-    for part in ["Shards", "Album", "Shop"] {
+    for part in ["Shards", "Commissions", "Album", "Shop"] {
       tab.click(part)
       expect not tab.overflows_horizontally(css(".marquee, .counter, .ticket, .records, .tile"))
+      expect not tab.overflows_horizontally(css("[role=tablist], .offer"))
       box = tab.bounding_box(css(".counter"))
       expect box.x + box.width <= F64(width)
       expect not box.overlaps(tab.bounding_box(css(".barrel")))

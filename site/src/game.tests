@@ -79,9 +79,8 @@ test "looking around the counter saves nothing" {
   set_time_limit(2m)
   tab = open_booth(booth_with_much_to_lose())
   expect_no_save(tab, () => {
-    for button in ["gem", "sliver", "slab", "petal", "Sound", "Sound", "Album", "Shop", "Shards"] {
-      tab.click(button)
-    }
+    for button in ["gem", "sliver", "slab", "petal", "Sound", "Sound"] { tab.click(button) }
+    for part in ["Commissions", "Album", "Shop", "Shards"] { tab.click(part) }
 
     for column in ["Shard", "Seen", "Mud", "Adds", "Earned"] { tab.click(role(:button, column)) }
     for button in ["Set aside Green slab no. 1", "Sell Aqua sliver no. 3", "Nudge"] {

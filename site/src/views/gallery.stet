@@ -41,7 +41,7 @@ pub view Gallery(album: Album) {
 }
 
 // One peep at full size, beside its ticket.
-view Plate(peep: Peep, on.close) {
+pub view Plate(peep: Peep, on.close) {
   <dialog.Dialog class="plate" aria-label="Peep {peep.number}" on.close={on.close()}>
     <div class="spread" tabindex="-1" autofocus>
       <Picture scene={peep.scene} size={520} label="Peep {peep.number} at full size"/>

@@ -1,5 +1,6 @@
 .renown { display: grid; grid-template-columns: auto 1fr; align-items: center; gap: 0.1rem 0.5rem; line-height: 1.15 }
 .renown :global(svg) { grid-row: span 3; width: 2rem; height: 2rem; color: var(--brass) }
+.renown .rosette { grid-area: 1 / 3 / span 3; width: 2.3rem; height: 2.5rem }
 .renown b { font: 600 1.05rem/1.15 var(--font-heading) }
 small { color: var(--faded); font-size: 0.78rem }
 progress { width: 100%; height: 4px; margin-top: 0.15rem }

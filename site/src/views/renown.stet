@@ -18,7 +18,21 @@ pub view Renown() {
     } else {
       <small>"Your best peep took {money(best)}"</small>
     }
+    if game.booth.orders.is_complete() { <Rosette/> }
   </div>
+}
+
+view Rosette() {
+  label = "A rosette, for filling all ten commissions"
+
+  <svg class="rosette" viewBox="-12 -10 24 26" role="img" aria-label={label}>
+    <title>{label}</title>
+    <path d="M -4 0 L -8 14 L -4 12.5 L -2 16 L 0 8 L 2 16 L 4 12.5 L 8 14 L 4 0" fill="#f7ecd4"/>
+    for degrees in 0..360 by 36 {
+      <circle cx="6.5" r="2.8" fill="#d9303e" transform="rotate({degrees})"/>
+    }
+    <circle r="4.8" fill="#eec06a" stroke="#f7ecd4"/>
+  </svg>
 }
 
 // A player may be clicking or pressing Turn as this opens, and that mustn't dismiss it unseen.

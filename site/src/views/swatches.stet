@@ -1,5 +1,6 @@
 // Small drawings of colors, patterns, shards and mirrors.
 import ../paint/shades { Shade, shade_of }
+import ../rules/commission { Commission }
 import ../rules/glass { Color, Glass, Piece }
 import ../rules/optics { Mirrors }
 import ../rules/pattern { Pattern }
@@ -26,10 +27,20 @@ fn spell_out(pattern: Pattern) -> Text {
   "{names[0]} heart, {names[1]} middle, {names[2]} rim, {pattern.mirrors.sectors} reflections"
 }
 
+// A ring that may be any color is gray. The words beside the badge say all that it does.
+pub view CommissionBadge(wanted: Commission) {
+  <svg viewBox="-10 -10 20 20" aria-hidden="true">
+    <Disc radius={10} color={wanted.rim} blank={gray}/>
+    <Disc radius={7} color={wanted.middle} blank={gray}/>
+    <Disc radius={4} color={wanted.heart} blank={gray}/>
+  </svg>
+}
+
+const gray = Shade { hue: 0.0, saturation: 0.0, lightness: 42.0 }
 const unlit = Shade { hue: 285.0, saturation: 30.0, lightness: 9.0 }
 
-view Disc(radius: Int, color: Color?) {
-  shade = color.map(shade_of) else unlit
+view Disc(radius: Int, color: Color?, blank: Shade = unlit) {
+  shade = color.map(shade_of) else blank
 
   <circle r={radius} fill="hsl({shade.hue} {shade.saturation}% {shade.lightness}%)"/>
 }
