@@ -1,7 +1,7 @@
 // The words on a receipt, and the names of shards.
 import ./rules/album { Peep }
 import ./rules/commission { Commission }
-import ./rules/glass { Glass }
+import ./rules/glass { Color, Glass }
 import ./rules/receipt { Reason }
 
 // The number tells twins apart.
@@ -21,6 +21,12 @@ pub fn describe(reason: Reason) -> (Text, Text) {
     :repeat(times) => ("Seen lately", "pays 1/{times + 1}")
     :refund => ("Nothing again", "penny back")
   }
+}
+
+// Such as "Green, rose and ruby". A blend has at least two colors.
+pub fn name_blend(colors: [Color]) -> Text {
+  between = colors[1..colors.size - 1].map(color => ", {color.name}").join("")
+  "{colors[0].label}{between} and {colors[colors.size - 1].name}"
 }
 
 pub fn why_unfilled(commission: Commission) -> Text {

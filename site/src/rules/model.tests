@@ -69,16 +69,8 @@ pub fn ticket_for(scene: Scene, covered: [Covered], favorite: Color, repeats: In
     write(edit lines, :clear(color), scaled(color.appeal, bright.count(seen => seen == [color])))
   }
 
-  var blends = 0, for_blends = 0
-  for blend in Set.of(bright.filter(seen => seen.size > 1)) {
-    blends += 1
-    for_blends += scaled(
-      blend.sum(color => color.appeal) * 3 / 4,
-      bright.count(seen => seen == blend),
-    )
-  }
-
-  write(edit lines, :overlaps(blends), for_blends)
+  blends = blends_for(covered)
+  write(edit lines, :overlaps(blends.size), blends.sum(blend => blend.1))
   write(edit lines, :mirrors(scene.mirrors), percent_more(lines, scene.mirrors.bonus_percent))
   write(edit lines, :lamp(scene.lamp), percent_more(lines, scene.lamp.bonus_percent))
   mud = covered.count(spot => spot.is_mud) * 100 / max(covered.size, 1)
@@ -96,6 +88,18 @@ pub fn ticket_for(scene: Scene, covered: [Covered], favorite: Color, repeats: In
   }
 
   [Line { reason: :door, cents: 1 }] + lines
+}
+
+// Each blend's colors and cents, in no particular order.
+pub fn blends_for(covered: [Covered]) -> List<(List<Color>, Int)> {
+  bright = covered.filter(spot => not spot.is_mud).map(spot => spot.colors)
+  var blends = List<(List<Color>, Int)>()
+  for blend in Set.of(bright.filter(seen => seen.size > 1)) {
+    area = bright.count(seen => seen == blend)
+    blends.push((blend, scaled(blend.sum(color => color.appeal) * 3 / 4, area)))
+  }
+
+  blends
 }
 
 fn write(edit lines: List<Line>, reason: Reason, cents: Int) {

@@ -127,15 +127,30 @@ fn appraise_colors(areas: Map<Tint, Size>) -> Receipt {
     receipt.add(:clear(color), pay_for(color.appeal, areas.get(:clear(color)) else 0))
   }
 
-  var blends = 0, blend_pay: Size = 0
+  blends = price_blends(areas)
+  receipt.add(:overlaps(blends.size), blends.sum(blend => blend.cents))
+  receipt
+}
+
+pub data Blend { colors: List<Color>, cents: Size }
+
+fn price_blends(areas: Map<Tint, Size>) -> List<Blend> {
+  var blends = List<Blend>()
   for tint, area in areas {
     :blend(colors) = tint else continue
-    blends += 1
-    blend_pay += pay_for(colors.sum(color => color.appeal) * 3 / 4, area)
+    blends.push(Blend { colors, cents: pay_for(colors.sum(color => color.appeal) * 3 / 4, area) })
   }
 
-  receipt.add(:overlaps(blends), blend_pay)
-  receipt
+  blends
+}
+
+// What the line for overlaps is made of, best-paying first. It's worked out from the view and isn't
+// saved, so an old ticket has it too.
+pub fn blends_in(sight: Sight) -> List<Blend> {
+  claim is_permutation(result, price_blends(sight.areas()))
+  claim every i in 1..result.size { result[i - 1].cents >= result[i].cents }
+
+  price_blends(sight.areas()).sorted_by(blend => -blend.cents)
 }
 
 // Pay grows with the square root of the area, so two colors beat twice as much of one.

@@ -1,3 +1,4 @@
+import ./model
 import ./samples { Scattered, gem, scatter, scene_of }
 import ./sight { Layer, Patch }
 
@@ -68,4 +69,17 @@ test "a shard outside the wedge changes no line" (
   with_hidden = scene_of([gem(99, color, 500.0, 400.0)] + pieces, mirrors: mirrors, lamp: lamp)
   without = scene_of(pieces, mirrors: mirrors, lamp: lamp)
   expect charge(with_hidden.sight(), color, 0) == charge(without.sight(), color, 0)
+}
+
+test "the blends are those that a plain model finds, and add up to the line for overlaps" (
+  shards: List<Scattered>,
+  mirrors: Mirrors,
+  lamp: Lamp,
+) {
+  scene = scene_of(scatter(shards), mirrors: mirrors, lamp: lamp)
+  (blends, expected) = (blends_in(scene.sight()), model.blends_for(model.survey(scene)))
+  expect blends.size == expected.size
+  expect expected.all(((colors, cents)) => blends.has(Blend { colors, cents }))
+  line = charge(scene.sight(), :green, 0).lines.first_where(line => line.reason is :overlaps(_))
+  expect (line?.cents else 0) == blends.sum(blend => blend.cents)
 }

@@ -21,6 +21,17 @@ li { display: flex; align-items: center; gap: 0.4rem; margin: 0; font-size: 0.88
 li b { margin-inline-start: auto; font-weight: 600; font-variant-numeric: tabular-nums }
 li.loss, li.loss small { color: #a01d1d }
 
+.overlaps { flex-wrap: wrap; row-gap: 0 }
+.overlaps > span { flex: 1 }
+.overlaps button { display: block; width: 100%; min-height: 0; padding: 0; color: inherit; font: inherit; text-align: start }
+.overlaps button:focus-visible { outline: 2px solid #6f5637 }
+.overlaps :global(svg) { display: inline-block; width: 0.9rem; height: 0.9rem; vertical-align: -0.2em }
+.overlaps [aria-expanded="true"] :global(svg) { rotate: 180deg }
+
+.blends { display: block; width: 100%; margin: 0 0 0.2rem; padding-inline-start: 0.6rem; border-inline-start: 2px solid #a98d60 }
+.blends div { display: flex; justify-content: space-between; gap: 0.5rem }
+.blends :is(dt, dd) { margin: 0; color: #6f5637; font-size: 0.8rem; font-weight: 400; font-variant-numeric: tabular-nums }
+
 .total {
   display: flex;
   justify-content: space-between;

@@ -1,5 +1,5 @@
 import test_tabs { css, role }
-import ../helpers { booth_of, grown_booth, open_booth, purse, turn }
+import ../helpers { booth_of, expect_no_save, grown_booth, open_booth, purse, three_gems, turn }
 import ../rules/booth { Booth }
 import ../rules/samples { gem }
 import ../rules/tumble { Tumble }
@@ -86,4 +86,35 @@ test "a ticket with every other kind of line lists them all" {
 
   expect tab.texts(css(".ticket li b")).map(cents_in) == peep.receipt.lines.map(line => line.cents)
   expect tab.texts(css(".total strong")).map(cents_in) == [peep.paid()]
+}
+
+test "the line for overlaps opens to its blends, even once their glass has been sold" {
+  set_time_limit(2m)
+  tab = open_booth(three_gems([:green, :rose, :ruby], lamp: :arc, spacing: 100.0))
+  turn(tab)
+  expect purse(tab) == "$2.18" and tab.texts(css(".overlaps")) == ["Overlaps 3 blends 39¢"]
+  blends: List<Text> = ["Rose and ruby 23¢", "Green, rose and ruby 12¢", "Green and rose 4¢"]
+  expect_no_save(tab, () => {
+    tab.click("Overlaps 3 blends")
+    expect tab.texts(css(".blends div")) == blends
+    tab.press("enter")
+    expect tab.count(css(".blends")) == 0
+  })
+
+  for button in ["Shards", "Set aside Ruby gem no. 3", "Sell Ruby gem no. 3"] { tab.click(button) }
+  turn(tab)
+  expect_no_save(tab, () => {
+    for button in ["Album", "Open peep 1, which paid $2.18"] { tab.click(button) }
+    tab.click(css("dialog .overlaps button"))
+    expect tab.texts(css(".blends div")) == blends
+  })
+}
+
+test "a line that's left open shows the next ticket's own blends" {
+  tab = open_booth(three_gems([:green, :rose, :ruby], lamp: :arc, spacing: 100.0))
+  turn(tab)
+  for button in ["Overlaps 3 blends", "Shards", "Set aside Ruby gem no. 3"] { tab.click(button) }
+  turn(tab)
+  expect tab.texts(css(".blends dt")) == ["Green and rose"]
+  expect tab.texts(css(".blends dd")) == tab.texts(css(".overlaps b"))
 }
