@@ -29,6 +29,14 @@ pub view Help(on.close) {
         "The crowd remembers the last {memory_span} patterns, by their mirrors and the main color of "
         "their heart, middle and rim. A repeat earns a half, then a third, and so on."
       </Topic>
+      <Topic title="Pins">
+        "Between turns, tap a shard in the chamber's picture to pin or free it, or Tab to it and press "
+        "Enter. It stays still while the rest tumble. You start with one pin, and can buy two more."
+      </Topic>
+      <Topic title="Commissions">
+        "Each patron on offer pays a fee, once, for a fresh peep with the reflections and the main "
+        "colors that they ask for. A repeat fills nothing. Fill all ten to earn a rosette."
+      </Topic>
       <Topic title="Pruning">
         "The Shards tab shows what each one adds. Put the spoilers in the drawer, and work your "
         "way up to Best in Fair."
@@ -51,7 +59,7 @@ view Topic(title: Str, children: view()) {
 fn confirm_start_over() -> Bool {
   is_sure = await dialog.confirm(
     "Start over?",
-    detail: "Your money, your glass and your album will be gone for good.",
+    detail: "Your money, glass, pins, commissions and album will be gone for good.",
     accept: "Pack up the booth",
     is_destructive: true,
   )

@@ -1,6 +1,8 @@
 import json
 import test_tabs { BrowserTab, css, open_tab, role, wait }
-import ../helpers { booth_with, expect_no_save, grown_booth, open_booth, purse, saved_booth }
+import ../helpers {
+  booth_with, expect_no_save, grown_booth, open_booth, purse, saved_booth, three_gems,
+}
 import ../rules/booth { Booth }
 
 with test_tabs
@@ -23,6 +25,13 @@ test "the keys do what the help says, but not while it's open" {
   tab.click("Buy a clockwork crank for $2.00")
   tab.press("c")
   expect not tab.is_checked("Clockwork")
+}
+
+test "the help explains pins and commissions" {
+  tab = open_booth(Booth())
+  tab.click("How to play")
+  topics = tab.texts(css(".topics dt"))
+  expect topics.has("Pins") and topics.has("Commissions")
 }
 
 test "starting over asks first" {
@@ -65,6 +74,14 @@ test "starting over in mid-turn leaves a new booth, standing still" {
 
 fn start_over(tab: BrowserTab) {
   for button in ["How to play", "Start over", "Pack up the booth"] { tab.click(button) }
+}
+
+test "starting over takes back the pins, the commissions and the rosette" {
+  tab = open_booth(three_gems([:ruby, :opal, :ruby], filled: 10))
+  expect tab.count(css(".rosette")) == 1
+  start_over(tab)
+  expect saved_booth(tab) == Booth() and tab.is_visible("1 of 1 pin spare")
+  expect tab.count(css(".rosette")) == 0
 }
 
 test "a tab that was left with its clockwork on doesn't pay into the new booth" {
