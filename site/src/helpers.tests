@@ -69,8 +69,8 @@ pub fn booth_of(pieces: [Piece], mirrors: Mirrors = :six, lamp: Lamp = :candle) 
   )
 }
 
-// A booth with just three gems, all pinned on the wedge's center line, and its first few commissions
-// filled.
+// A booth with just three gems, all pinned on the wedge's center line, and its first few
+// commissions filled.
 pub fn three_gems(
   colors: [Color],
   mirrors: Mirrors = :six,
