@@ -128,5 +128,5 @@ p, h1, h2, h3, figure { margin: 0 }
 
   /* Tickets differ in length, and the clockwork mustn't move the shop from under a finger. Nor
      must it as it stops for a slip. */
-  .takings.steady, .takings:has(.slip) { min-height: 35rem }
+  .takings.steady, .takings:has(.slip) { height: 35rem; overflow-y: auto }
 }

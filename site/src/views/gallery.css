@@ -12,7 +12,7 @@ li small { color: var(--faded); font-size: 0.75rem }
 
 .plate { width: min(54rem, 100vw - 1.5rem); max-width: none }
 .spread { display: grid; grid-template-columns: minmax(0, 1fr) 18rem; gap: 1.5rem; align-items: center; outline: none }
-.spread > :global(.picture) { box-shadow: 0 0 0 4px #b9822d }
+.spread > :global(.picture) { align-self: start; box-shadow: 0 0 0 4px #b9822d }
 
 @media (44rem < width <= 70rem) {
   ol { grid-template-columns: repeat(5, 1fr) }

@@ -1,6 +1,7 @@
-import test_tabs { css, role }
+import test_tabs { css, role, wait }
 import ../helpers { booth_of, expect_no_save, grown_booth, open_booth, purse, three_gems, turn }
 import ../rules/booth { Booth }
+import ../rules/glass { Color }
 import ../rules/samples { gem }
 import ../rules/tumble { Tumble }
 
@@ -117,4 +118,25 @@ test "a line that's left open shows the next ticket's own blends" {
   turn(tab)
   expect tab.texts(css(".blends dt")) == ["Green and rose"]
   expect tab.texts(css(".blends dd")) == tab.texts(css(".overlaps b"))
+}
+
+test "a full chamber's blends move neither an album's picture nor, by clockwork, a phone's shop" {
+  set_time_limit(2m)
+  var booth = grown_booth(List.filled_by(21, i => Color.all[i % 9]), :six, :arc, 3)
+  expect booth.buy(:clockwork)
+  tab = open_booth(booth)
+  tab.click("Album")
+  tab.click(css(".gallery li:first-child button"))
+  tab.click(css("dialog .overlaps button"))
+  expect tab.count(css(".blends dd")) > 20
+  expect tab.texts(css("dialog .overlaps b")) == [money(tab.texts(css(".blends dd")).sum(cents_in))]
+  expect tab.bounding_box(css(".spread > .picture")).y == tab.bounding_box(css("dialog .ticket")).y
+  tab.press("escape")
+
+  tab.resize(390, 800)
+  tab.click(css(".overlaps button"))
+  tab.press("c")
+  height = tab.bounding_box(css(".takings")).height
+  wait(7s)
+  expect tab.is_visible("Peep no. 5") and tab.bounding_box(css(".takings")).height == height
 }
