@@ -70,14 +70,35 @@ pub fn OrderBook.is_complete(self) -> Bool {
 }
 
 pub fn OrderBook.on_offer(self) -> List<Commission> {
-  var unfilled = Commission.all.filter(commission => not @has_filled(commission))
-  unfilled.truncate(most_on_offer)
-  unfilled
+  claim every commission: Commission { result.has(commission) == is_due(self, commission) }
+
+  var offered = List<Commission>()
+  for at, next in Commission.all {
+    invariant offered.size == min(Commission.all[..at].count(other => not @has_filled(other)), 3)
+    invariant every commission: Commission {
+      offered.has(commission) == (Int(commission) < at and is_due(self, commission))
+    }
+
+    if offered.size < most_on_offer and not @has_filled(next) { offered.push(next) }
+  }
+
+  offered
+}
+
+// A commission is due to be offered if it's unfilled, and fewer than three before it are.
+spec fn is_due(book: OrderBook, commission: Commission) -> Bool {
+  not book.has_filled(commission)
+    and Commission.all[..Int(commission)].count(other => not book.has_filled(other)) < 3
 }
 
 // Those on offer that ask for this pattern.
 pub fn OrderBook.wanting(self, pattern: Pattern) -> List<Commission> {
-  @on_offer().filter(commission => commission.matches(pattern))
+  claim every later in 0..result.size {
+    every earlier in 0..later { result[earlier] != result[later] }
+  }
+
+  offered = @on_offer()
+  Commission.all.filter(commission => offered.has(commission) and commission.matches(pattern))
 }
 
 // Fills what the peep can, and returns the fees.

@@ -97,7 +97,7 @@ pub proof fn no_viewer_pays_as_much_for_a_repeat(
 
 // The lines for the glass as this viewer sees it. Each percentage applies to the lines above it.
 fn appraise(sight: Sight, favorite: Color) -> Receipt {
-  claim result.total >= 0
+  claim result.total >= 0 and not result.is_repeat()
 
   var receipt = appraise_glass(sight)
   if sight.areas().has(:clear(favorite)) {
@@ -109,7 +109,7 @@ fn appraise(sight: Sight, favorite: Color) -> Receipt {
 
 // The same, for a viewer who has no favorite.
 pub fn appraise_glass(sight: Sight) -> Receipt {
-  claim result.total >= 0
+  claim result.total >= 0 and not result.is_repeat()
 
   var receipt = appraise_colors(sight.areas())
   receipt.add(:mirrors(sight.mirrors), (receipt.total * sight.mirrors.bonus_percent).ceil_div(100))
@@ -120,19 +120,28 @@ pub fn appraise_glass(sight: Sight) -> Receipt {
 }
 
 fn appraise_colors(areas: Map<Tint, Size>) -> Receipt {
-  claim result.total >= 0
+  claim result.total >= 0 and not result.is_repeat()
+  claim every line in result.lines {
+    if line.reason is :overlaps(count) {
+      count == price_blends(areas).size and line.cents == cents_for(price_blends(areas))
+    }
+  }
 
   var receipt = Receipt {}
   for color in Color.all {
+    invariant every line in receipt.lines { line.reason is :clear(_) }
+
     receipt.add(:clear(color), pay_for(color.appeal, areas.get(:clear(color)) else 0))
   }
 
   blends = price_blends(areas)
-  receipt.add(:overlaps(blends.size), blends.sum(blend => blend.cents))
+  receipt.add(:overlaps(blends.size), cents_for(blends))
   receipt
 }
 
 pub data Blend { colors: List<Color>, cents: Size }
+
+fn cents_for(blends: [Blend]) -> Int { blends.sum(blend => blend.cents) }
 
 fn price_blends(areas: Map<Tint, Size>) -> List<Blend> {
   var blends = List<Blend>()
@@ -148,6 +157,7 @@ fn price_blends(areas: Map<Tint, Size>) -> List<Blend> {
 // saved, so an old ticket has it too.
 pub fn blends_in(sight: Sight) -> List<Blend> {
   claim is_permutation(result, price_blends(sight.areas()))
+  claim cents_for(result) == cents_for(price_blends(sight.areas()))
   claim every i in 1..result.size { result[i - 1].cents >= result[i].cents }
 
   price_blends(sight.areas()).sorted_by(blend => -blend.cents)
