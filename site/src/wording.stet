@@ -20,6 +20,7 @@ pub fn describe(reason: Reason) -> (Text, Text) {
     :fresh => ("Fresh pattern", "+25%")
     :repeat(times) => ("Seen lately", "pays 1/{times + 1}")
     :refund => ("Nothing again", "penny back")
+    :change => ("Keep the change", "")
   }
 }
 
@@ -42,7 +43,7 @@ pub fn remark(peep: Peep) -> Text {
 
 fn remarks_on(reasons: [Reason]) -> List<Text> {
   if reasons.has(:refund) { return ["Nothing, again? I'll have my penny back."] }
-  if reasons.size == 1 {
+  if reasons.all(reason => reason is :door | :change) {
     return ["Is there meant to be something in it?", "A penny, for that?"]
   }
 
@@ -75,3 +76,4 @@ expect describe(:overlaps(1)) == ("Overlaps", "1 blend")
 expect describe(:repeat(2)) == ("Seen lately", "pays 1/3")
 expect remarks_on([:door, :clear(:ruby), :mud(60), :fresh]).has("Like old gravy.")
 expect remarks_on([:door, :clear(:ruby), :mud(5), :favorite(:ruby)]).has("Oh, that ruby!")
+expect remarks_on([:door, :change]) == remarks_on([:door])

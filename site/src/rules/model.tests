@@ -90,6 +90,20 @@ pub fn ticket_for(scene: Scene, covered: [Covered], favorite: Color, repeats: In
   [Line { reason: :door, cents: 1 }] + lines
 }
 
+// The same ticket at a booth with a tip jar. A repeat has to pay less than anyone would have fresh.
+pub fn jar_ticket_for(scene: Scene, covered: [Covered], favorite: Color, repeats: Int) -> List<Line> {
+  var lines = ticket_for(scene, covered, favorite, repeats)
+  paid = rounded_up(so_far(lines))
+  fresh = Color.all.map(other => rounded_up(so_far(ticket_for(scene, covered, other, 0))))
+  if repeats == 0 or fresh.all(cents => paid < cents) {
+    write(edit lines, :change, paid - so_far(lines))
+  }
+
+  lines
+}
+
+fn rounded_up(cents: Int) -> Int { (cents + 4) / 5 * 5 }
+
 // Each blend's colors and cents, in no particular order.
 pub fn blends_for(covered: [Covered]) -> List<(List<Color>, Int)> {
   bright = covered.filter(spot => not spot.is_mud).map(spot => spot.colors)

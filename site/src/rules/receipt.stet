@@ -5,6 +5,7 @@ import ./optics { Lamp, Mirrors }
 import ./sight { Sight, Tint }
 
 pub const door_price = 1
+const nickel = 5
 
 // A color earns its appeal in cents when it fills the square of this many spots.
 const full_side = 14
@@ -20,6 +21,7 @@ pub type Reason =
   | fresh
   | repeat(times: Int)
   | refund
+  | change
 
 pub data Line { reason: Reason, cents: Int }
 
@@ -93,6 +95,23 @@ pub proof fn no_viewer_pays_as_much_for_a_repeat(
   claim if charge(sight, favorite, repeats) returns again {
     if charge(sight, first_favorite, 0) returns first { again.total < first.total }
   }
+}
+
+// The whole ticket, with any change that the viewer leaves in the tip jar.
+pub fn settle(sight: Sight, favorite: Color, repeats: Size, has_jar: Bool) -> Receipt {
+  var receipt = charge(sight, favorite, repeats)
+  if not has_jar { return receipt }
+
+  // Repeat views earn less, and rounding this one up would make it pay as much as a fresh one.
+  if repeats > 0 and receipt.total < nickel and is_nickel_view(sight) { return receipt }
+
+  receipt.add(:change, (-receipt.total).floor_mod(nickel))
+  receipt
+}
+
+// Whether some viewer would pay no more than a nickel to see this fresh.
+fn is_nickel_view(sight: Sight) -> Bool {
+  Color.all.any(favorite => charge(sight, favorite, 0).total <= nickel)
 }
 
 // The lines for the glass as this viewer sees it. Each percentage applies to the lines above it.

@@ -83,3 +83,57 @@ test "the blends are those that a plain model finds, and add up to the line for 
   line = charge(scene.sight(), :green, 0).lines.first_where(line => line.reason is :overlaps(_))
   expect (line?.cents else 0) == blends.sum(blend => blend.cents)
 }
+
+test "the change is a ticket's last line, and a round ticket has none" {
+  expect listed(settle(busy_sight(), :cobalt, 0, true))
+    == listed(charge(busy_sight(), :cobalt, 0)) + [(Reason.change, 4)]
+  expect settle(busy_sight(), :cobalt, 0, true).total == 190
+  expect settle(busy_sight(), :cobalt, 2, true) == charge(busy_sight(), :cobalt, 2)
+  expect settle(busy_sight(), :cobalt, 0, false) == charge(busy_sight(), :cobalt, 0)
+}
+
+// Green glass that's worth just this much.
+fn green_worth(cents: Size) -> Sight {
+  Sight { patches: [patch([:green], cents * cents * 49)], mirrors: :six, lamp: :candle }
+}
+
+test "a repeat is rounded up unless it would then pay as much as a fresh view" {
+  // Each row has what the glass is worth, and then what's paid fresh and for a first repeat, by a
+  // viewer who isn't fond of green and by one who is.
+  (worth, paid) = each(
+    (1, [5, 1, 5, 2]),
+    (2, [5, 2, 5, 2]),
+    (3, [5, 2, 10, 3]),
+    (4, [10, 5, 10, 5]),
+    (8, [15, 5, 15, 10]),
+  )
+
+  peeps = [(Color.ruby, 0), (Color.ruby, 1), (Color.green, 0), (Color.green, 1)]
+  expect peeps.map(peep => settle(green_worth(worth), peep.0, peep.1, true).total) == paid
+}
+
+test "a poor view's repeat is rounded up if every viewer would have tipped for it fresh" {
+  specks = Color.all.map(color => patch([color], 1))
+  sight = Sight { patches: specks + [patch([:ruby, :opal], 50)], mirrors: :six, lamp: :candle }
+  expect appraise_glass(sight).total == 3
+  expect settle(sight, :green, 0, true).total == 10 and settle(sight, :green, 1, true).total == 5
+}
+
+test "an empty wedge's penny is rounded up, but a refund leaves nothing to round" {
+  empty = scene_of([]).sight()
+  expect listed(settle(empty, :ruby, 0, true)) == [(:door, 1), (:change, 4)]
+  expect listed(settle(empty, :ruby, 1, true)) == [(:door, 1), (:refund, -1)]
+}
+
+test "with a jar, a ticket is the one that a plain model gives" (
+  shards: List<Scattered>,
+  mirrors: Mirrors,
+  favorite: Color,
+) {
+  scene = scene_of(scatter(shards), mirrors: mirrors)
+  (sight, covered) = (scene.sight(), model.survey(scene))
+  for repeats in [0, 1, 12] {
+    expect settle(sight, favorite, repeats, true).lines
+      == model.jar_ticket_for(scene, covered, favorite, repeats)
+  }
+}
