@@ -260,11 +260,57 @@ test "an older saved game keeps everything, and has one unused pin and no commis
   expect tab.texts(css(".offer h4"))[0] == "Farmer 30¢" and tab.count(css(".slip, .missed")) == 0
 
   var saved_again = json.encode(saved_booth(tab))
-  for added in [`"is_pinned":false,`, `"pins":1,`, `"orders":{"filled":[]},`] {
+  for added in [`"is_pinned":false,`, `"has_jar":false,`, `"pins":1,`, `"orders":{"filled":[]},`] {
     saved_again = saved_again.replace(added, "")
   }
 
   expect saved_again == older_save.join("")
+}
+
+// The rules wrote this before there was a tip jar. Its one peep filled the farmer's commission.
+const save_before_jar: List<Text> = [
+  `{"purse":38,"shards":[{"piece":{"id":1,"glass":{"color":"green","cut":"gem"},"at":{"x":0,`,
+  `"y":350},"angle":0},"is_in_chamber":true,"is_pinned":true,"record":{"earned":3,`,
+  `"recent":[{"share":3,"gain":2,"bright_area":162,"mud_area":0}]}},{"piece":{"id":2,`,
+  `"glass":{"color":"amber","cut":"gem"},"at":{"x":-105.8053931209514,"y":854.1984220187877},`,
+  `"angle":0.332872324184714},"is_in_chamber":true,"is_pinned":false,"record":{"earned":4,`,
+  `"recent":[{"share":4,"gain":2,"bright_area":178,"mud_area":0}]}}],"mirrors":"six",`,
+  `"owned_mirrors":["six","eight","ten","twelve","sixteen","twenty_four"],"lamp":"candle",`,
+  `"has_clockwork":false,"pins":1,"next_viewer":"constable",`,
+  `"memory":{"patterns":[{"mirrors":"six","heart":"green","middle":"green","rim":"amber"}]},`,
+  `"album":{"peeps":[{"number":1,"viewer":"farmer","scene":{"pieces":[{"id":1,`,
+  `"glass":{"color":"green","cut":"gem"},"at":{"x":0,"y":350},"angle":0},{"id":2,`,
+  `"glass":{"color":"amber","cut":"gem"},"at":{"x":-105.8053931209514,"y":854.1984220187877},`,
+  `"angle":0.332872324184714}],"mirrors":"six","lamp":"candle"},"pattern":{"mirrors":"six",`,
+  `"heart":"green","middle":"green","rim":"amber"},"receipt":{"lines":[{"reason":"door",`,
+  `"cents":1},{"reason":{"clear":"green"},"cents":2},{"reason":{"clear":"amber"},"cents":2},`,
+  `{"reason":{"favorite":"green"},"cents":1},{"reason":"fresh","cents":2}],"total":8}}]},`,
+  `"orders":{"filled":[{"commission":"farmer","peep":{"number":1,"viewer":"farmer",`,
+  `"scene":{"pieces":[{"id":1,"glass":{"color":"green","cut":"gem"},"at":{"x":0,"y":350},`,
+  `"angle":0},{"id":2,"glass":{"color":"amber","cut":"gem"},"at":{"x":-105.8053931209514,`,
+  `"y":854.1984220187877},"angle":0.332872324184714}],"mirrors":"six","lamp":"candle"},`,
+  `"pattern":{"mirrors":"six","heart":"green","middle":"green","rim":"amber"},`,
+  `"receipt":{"lines":[{"reason":"door","cents":1},{"reason":{"clear":"green"},"cents":2},`,
+  `{"reason":{"clear":"amber"},"cents":2},{"reason":{"favorite":"green"},"cents":1},`,
+  `{"reason":"fresh","cents":2}],"total":8}}}]},"last_peep":{"number":1,"viewer":"farmer",`,
+  `"scene":{"pieces":[{"id":1,"glass":{"color":"green","cut":"gem"},"at":{"x":0,"y":350},`,
+  `"angle":0},{"id":2,"glass":{"color":"amber","cut":"gem"},"at":{"x":-105.8053931209514,`,
+  `"y":854.1984220187877},"angle":0.332872324184714}],"mirrors":"six","lamp":"candle"},`,
+  `"pattern":{"mirrors":"six","heart":"green","middle":"green","rim":"amber"},`,
+  `"receipt":{"lines":[{"reason":"door","cents":1},{"reason":{"clear":"green"},"cents":2},`,
+  `{"reason":{"clear":"amber"},"cents":2},{"reason":{"favorite":"green"},"cents":1},`,
+  `{"reason":"fresh","cents":2}],"total":8}},"peep_count":1,"takings":8,"next_id":100}`,
+]
+
+test "a game that was saved before the tip jar keeps everything, and has no jar" {
+  tab = open_booth(Booth())
+  tab.store(:local, "booth", save_before_jar.join(""))
+  tab.reload()
+  expect not warns_of_lost_game(tab) and purse(tab) == "38¢" and tab.is_visible("0 of 1 pin spare")
+  expect tab.texts(css(".total, .slip li")) == ["Farmer 30¢", "Paid 8¢"]
+  tab.click("Album")
+  expect tab.texts(css(".gallery li b")) == ["8¢"]
+  expect json.encode(saved_booth(tab)).replace(`"has_jar":false,`, "") == save_before_jar.join("")
 }
 
 fn warns_of_lost_game(tab: BrowserTab) -> Bool {

@@ -63,6 +63,7 @@ fn expect_one_peep_apart(before: Booth, after: Booth) {
   expect after.album.peeps == (before.album.peeps + [peep]).sorted_by(kept => -kept.paid())
   expect after.mirrors == before.mirrors and after.owned_mirrors == before.owned_mirrors
   expect after.lamp == before.lamp and after.has_clockwork == before.has_clockwork
+  expect after.has_jar == before.has_jar
 
   ids = before.shards.map(shard => shard.piece.id)
   credits = credit_shards(sight, ids, max(peep.paid() - door_price, 0))

@@ -7,7 +7,7 @@ import ./glass { Color, Cut, Glass, Piece }
 import ./optics { Lamp, Mirrors }
 import ./pattern { Memory, latest, pattern_of }
 import ./point { Point }
-import ./receipt { charge, door_price }
+import ./receipt { door_price, settle }
 import ./sight { Scene, Sight }
 import ./standing { Standing }
 import ./tumble { Tumble }
@@ -15,6 +15,7 @@ import ./viewer { Viewer }
 
 pub const most_shards = 24
 pub const clockwork_price = 200
+const jar_price = 25
 
 // The pins that the shop sells. A booth comes with its first.
 pub table Pin | number: Int | price: Int {
@@ -38,6 +39,7 @@ pub type Booth {
   pub readonly owned_mirrors: List<Mirrors> = [:six],
   pub readonly lamp: Lamp = :candle,
   pub readonly has_clockwork: Bool = false,
+  pub readonly has_jar: Bool = false,
   pub readonly pins: Int = 1,
   pub readonly next_viewer: Viewer = :farmer,
   pub readonly memory: Memory = Memory(),
@@ -104,6 +106,7 @@ pub type Booth {
   claim every method {
     @lamp.strength >= old @lamp.strength
       and (@has_clockwork or not old @has_clockwork)
+      and (@has_jar or not old @has_jar)
       and @pins >= old @pins
       and every mirrors in old @owned_mirrors { @owned_mirrors.has(mirrors) }
   }
@@ -179,10 +182,11 @@ pub fn Booth.show(edit self, tumble: Tumble) -> Peep {
 
   // The crowd's memory decides whether it's a repeat, and then takes it in.
   claim result.pattern == pattern_of(result.scene.sight())
-  claim result.receipt == charge(
+  claim result.receipt == settle(
     result.scene.sight(),
     (old @next_viewer).favorite,
     (old @memory.patterns).count(seen => seen == result.pattern),
+    old @has_jar,
   )
   claim @memory.patterns == latest(old @memory.patterns + [result.pattern])
 
@@ -222,6 +226,7 @@ pub fn Booth.show(edit self, tumble: Tumble) -> Peep {
   // The fittings stay as they are.
   claim @mirrors == old @mirrors and @owned_mirrors == old @owned_mirrors
   claim @lamp == old @lamp and @has_clockwork == old @has_clockwork and @pins == old @pins
+  claim @has_jar == old @has_jar
 
   @shards = @shards.map(shard => {
     Shard { ..shard, piece: if shard.is_pinned { shard.piece } else { tumble.land(shard.piece) } }
@@ -230,10 +235,11 @@ pub fn Booth.show(edit self, tumble: Tumble) -> Peep {
   scene = @scene()
   sight = scene.sight()
   pattern = pattern_of(sight)
-  receipt = charge(sight, @next_viewer.favorite, @memory.times_seen(pattern))
+  receipt = settle(sight, @next_viewer.favorite, @memory.times_seen(pattern), @has_jar)
   peep = Peep { number: @peep_count + 1, viewer: @next_viewer, scene, pattern, receipt }
 
-  record_credits(edit @shards, sight, max(peep.paid() - door_price, 0))
+  // No shard earned the penny or the change.
+  record_credits(edit @shards, sight, max(peep.paid() - door_price - receipt.change(), 0))
   fees = @orders.fill(peep)
   @purse += peep.paid() + fees
   @takings += peep.paid()
@@ -277,7 +283,7 @@ proof fn records_do_not_show(one: [Shard], other: [Shard]) {
 }
 
 // What there is to spend money on.
-pub type Ware = glass(Glass) | mirrors(Mirrors) | lamp(Lamp) | pin(Pin) | clockwork
+pub type Ware = glass(Glass) | mirrors(Mirrors) | lamp(Lamp) | pin(Pin) | clockwork | jar
 
 pub fn Ware.price(self) -> Int {
   match self {
@@ -286,6 +292,7 @@ pub fn Ware.price(self) -> Int {
     :lamp(lamp) => lamp.price
     :pin(pin) => pin.price
     :clockwork => clockwork_price
+    :jar => jar_price
   }
 }
 
@@ -298,6 +305,7 @@ pub fn Booth.has_use_for(self, ware: Ware) -> Bool {
     :lamp(lamp) => lamp.strength > @lamp.strength
     :pin(pin) => pin.number == @pins + 1
     :clockwork => not @has_clockwork
+    :jar => not @has_jar
   }
 }
 
@@ -315,6 +323,7 @@ pub fn Booth.buy(edit self, ware: Ware) -> ignorable Bool {
       :lamp(lamp) => lamp.strength > old @lamp.strength
       :pin(pin) => pin.number == old @pins + 1
       :clockwork => not old @has_clockwork
+      :jar => not old @has_jar
     }
   }
 
@@ -329,6 +338,7 @@ pub fn Booth.buy(edit self, ware: Ware) -> ignorable Bool {
       :lamp(lamp) => identical(self, Booth { ..paid_up, lamp })
       :pin(_) => @pins == old @pins + 1 and identical(self, Booth { ..paid_up, pins: @pins })
       :clockwork => identical(self, Booth { ..paid_up, has_clockwork: true })
+      :jar => identical(self, Booth { ..paid_up, has_jar: true })
     }
   }
 
@@ -346,6 +356,7 @@ pub fn Booth.buy(edit self, ware: Ware) -> ignorable Bool {
     :lamp(lamp) => @lamp = lamp
     :pin(pin) => @pins = pin.number
     :clockwork => @has_clockwork = true
+    :jar => @has_jar = true
   }
 
   true

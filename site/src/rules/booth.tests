@@ -181,6 +181,33 @@ test "the second pin costs $2, and only then is the third sold, for $20" {
   expect not booth.buy(:pin(:second)) and not booth.buy(:pin(:third))
 }
 
+test "the tip jar costs 25¢, and is sold once" {
+  var poor = booth_with(24), booth = booth_with(50)
+  expect not poor.buy(:jar) and not poor.has_jar
+  expect booth.buy(:jar) and not booth.buy(:jar)
+  expect booth.has_jar and booth.purse == 25
+}
+
+test "the change reaches the purse, and leaves the shards' records and the fees as they'd be" (
+  tumbles: List<Tumble>,
+) {
+  var plain = Booth(), tipped = booth_with(25), change = 0
+  expect tipped.buy(:jar)
+  for tumble in tumbles {
+    change += tipped.show(tumble).paid() - plain.show(tumble).paid()
+  }
+
+  expect tipped.purse == plain.purse + change and tipped.takings == plain.takings + change
+  expect tipped.shards == plain.shards and tipped.orders.on_offer() == plain.orders.on_offer()
+}
+
+test "a new booth's jar pays for itself within twenty peeps" {
+  var booth = booth_with(25), change = 0
+  expect booth.buy(:jar)
+  for seed in 0..20 { change += booth.show(turn(seed)).receipt.change() }
+  expect change >= 25
+}
+
 test "a saved game is refused if it uses a pin that it doesn't own, or has one in the drawer" {
   all_pinned = json.encode(Booth()).replace(`"is_pinned":false`, `"is_pinned":true`)
   expect json.try_decode<Booth>(all_pinned.replace(`"pins":1`, `"pins":3`)) is not none
@@ -218,7 +245,13 @@ fn expect_tickets_to_match_model(steps: [Step]) {
     pattern = model.pattern_for(peep.scene, covered)
     repeats = patterns[max(patterns.size - 12, 0)..].count(seen => seen == pattern)
     expect peep.pattern == pattern
-    expect peep.receipt.lines == model.ticket_for(peep.scene, covered, viewer.favorite, repeats)
+    expect peep.receipt.lines
+      == if booth.has_jar {
+        model.jar_ticket_for(peep.scene, covered, viewer.favorite, repeats)
+      } else {
+        model.ticket_for(peep.scene, covered, viewer.favorite, repeats)
+      }
+
     patterns.push(pattern)
     peeps.push(peep)
     expect model.fees_for_each(patterns).last() == booth.purse - purse - peep.paid()
@@ -263,5 +296,6 @@ test "so it is in a long game with a full chamber, between each pair of mirrors"
     steps.extend([:tumble(turn(i)), :tumble(Tumble { motion: :nudge, seed: i }), :reload])
   }
 
+  steps.extend([:buy(:jar), :turn(true), :reload, :turn(true), :turn(false)])
   expect_tickets_to_match_model(steps)
 }

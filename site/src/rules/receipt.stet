@@ -35,6 +35,11 @@ pub Receipt is Json
 
 pub fn Receipt.is_repeat(self) -> Bool { @lines.any(line => line.reason is :repeat(_) | :refund) }
 
+// What went into the tip jar.
+pub fn Receipt.change(self) -> Int {
+  @lines.filter(line => line.reason is :change).sum(line => line.cents)
+}
+
 // A reason that's worth nothing isn't listed.
 fn Receipt.add(edit self, reason: Reason, cents: Int) {
   claim @total == old @total + cents
