@@ -78,6 +78,8 @@ test "each button saves just what its one action gives" {
   expect_click_to_save(tab, "Buy Rose petal for $1.60", booth)
   booth.buy(:pin(:second))
   expect_click_to_save(tab, "Buy a second pin for $2.00", booth)
+  booth.buy(:jar)
+  expect_click_to_save(tab, "Buy a tip jar for 25¢", booth)
 
   expect_click_to_save(tab, "Shards", booth)
   booth.set_aside(1)
@@ -307,6 +309,7 @@ test "a game that was saved before the tip jar keeps everything, and has no jar"
   tab.store(:local, "booth", save_before_jar.join(""))
   tab.reload()
   expect not warns_of_lost_game(tab) and purse(tab) == "38¢" and tab.is_visible("0 of 1 pin spare")
+  expect not tab.is_disabled("Buy a tip jar for 25¢")
   expect tab.texts(css(".total, .slip li")) == ["Farmer 30¢", "Paid 8¢"]
   tab.click("Album")
   expect tab.texts(css(".gallery li b")) == ["8¢"]

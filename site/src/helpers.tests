@@ -94,3 +94,7 @@ pub fn three_gems(
     )
   )
 }
+
+pub fn with_jar(booth: Booth) -> Booth {
+  json.decode<Booth>(json.encode(booth).replace(`"has_jar":false`, `"has_jar":true`))
+}

@@ -104,7 +104,7 @@ test "three pins hold a new booth's shards still, until one is set aside" {
   tab.click("Buy a second pin for $2.00")
   wait(1s)
   tab.click("Buy a third pin for $20.00")
-  expect purse(tab) == "0¢" and tab.texts(css(".sundry b")) == ["Clockwork crank"]
+  expect purse(tab) == "0¢" and tab.texts(css(".sundry b")) == ["Tip jar", "Clockwork crank"]
   for shard in [petal, sliver] { tap(tab, shard) }
   expect spare(tab) == "0 of 3 pins spare"
 

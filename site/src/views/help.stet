@@ -29,6 +29,10 @@ pub view Help(on.close) {
         "The crowd remembers the last {memory_span} patterns, by their mirrors and the main color of "
         "their heart, middle and rim. A repeat earns a half, then a third, and so on."
       </Topic>
+      <Topic title="The tip jar">
+        "Buy one, and viewers round their ticket up to the next multiple of 5¢. They won't for a "
+        "repeat of a view so poor that it pays just 5¢ fresh."
+      </Topic>
       <Topic title="Pins">
         "Between turns, tap a shard in the chamber's picture to pin or free it, or Tab to it and press "
         "Enter. It stays still while the rest tumble. You start with one pin, and can buy two more."

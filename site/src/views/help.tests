@@ -27,11 +27,12 @@ test "the keys do what the help says, but not while it's open" {
   expect not tab.is_checked("Clockwork")
 }
 
-test "the help explains pins and commissions" {
+test "the help explains pins, commissions and the tip jar" {
   tab = open_booth(Booth())
   tab.click("How to play")
   topics = tab.texts(css(".topics dt"))
-  expect topics.has("Pins") and topics.has("Commissions")
+  expect topics.has("Pins") and topics.has("Commissions") and topics.has("The tip jar")
+  expect tab.has_text(css(".topics"), "round their ticket up to the next multiple of 5¢")
 }
 
 test "starting over asks first" {

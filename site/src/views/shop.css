@@ -62,7 +62,7 @@ button.tile:enabled:hover { background: #43304f }
 
 @media (48rem < width <= 70rem) {
   .shop { grid-template-columns: 1fr 1fr; column-gap: 1.2rem; align-items: start }
-  section:first-child { grid-row: span 4 }
+  section:first-child { grid-row: span 5 }
 }
 
 @media (max-width: 30rem) {

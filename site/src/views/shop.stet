@@ -1,4 +1,4 @@
-// Glass, mirrors, lamps and pins for sale.
+// Glass, mirrors, lamps and smaller fittings for sale.
 import icons { Icon }
 import ../game
 import ../money { money }
@@ -24,6 +24,15 @@ pub view Shop() {
         for lamp in Lamp.all { <LampTile lamp={lamp}/> }
       </div>
     </section>
+    if game.booth.has_use_for(:jar) {
+      <div class="shelf sundry">
+        <ForSale ware={:jar} name="a tip jar">
+          <Icon name={icons.coins}/>
+          <b>"Tip jar"</b>
+          <small>"Viewers round up to the next 5¢"</small>
+        </ForSale>
+      </div>
+    }
     // Each pin has a button of its own, so that a double click doesn't buy both.
     for pin in Pin.all.filter(pin => game.booth.has_use_for(:pin(pin))) {
       <div class="shelf sundry">

@@ -1,3 +1,4 @@
+import json
 import test_tabs { css, open_tab, wait }
 import ../helpers { booth_with, open_booth, purse, saved_booth }
 
@@ -37,12 +38,36 @@ test "a brighter lamp takes the dimmer ones off sale, and shows on the next tick
 
 test "a double click buys one pin, and neither the next nor the clockwork" {
   tab = open_booth(booth_with(3000))
-  expect tab.texts(css(".sundry b")) == ["A second pin", "Clockwork crank"]
+  expect tab.texts(css(".sundry b")) == ["Tip jar", "A second pin", "Clockwork crank"]
   tab.double_click("Buy a second pin for $2.00")
   expect purse(tab) == "$28.00" and saved_booth(tab).pins == 2
   wait(1s)
   tab.double_click("Buy a third pin for $20.00")
-  expect purse(tab) == "$8.00" and tab.texts(css(".sundry b")) == ["Clockwork crank"]
+  expect purse(tab) == "$8.00" and tab.texts(css(".sundry b")) == ["Tip jar", "Clockwork crank"]
+}
+
+const buy_jar = "Buy a tip jar for 25¢"
+
+test "the tip jar is sold once, for 25¢, until the player starts over" {
+  set_time_limit(2m)
+  tab = open_booth(booth_with(24))
+  expect tab.is_disabled(buy_jar)
+  expect tab.texts(css(".sundry .tile"))[0] == "Tip jar Viewers round up to the next 5¢ 25¢"
+  tab.store(:local, "booth", json.encode(booth_with(25)))
+  tab.click(buy_jar)
+  for _ in 0..2 {
+    expect purse(tab) == "0¢" and not tab.is_visible(buy_jar)
+    tab.reload()
+  }
+
+  for button in ["How to play", "Start over", "Pack up the booth"] { tab.click(button) }
+  expect tab.is_visible(buy_jar) and not saved_booth(tab).has_jar
+}
+
+test "a double click buys the tip jar, and not the pin that takes its place" {
+  tab = open_booth(booth_with(1000))
+  tab.double_click(buy_jar)
+  expect purse(tab) == "$9.75"
 }
 
 test "glass that's bought in mid-turn is paid for, and is in the view that's scored" {

@@ -1,5 +1,8 @@
-import test_tabs { css, role, wait }
-import ../helpers { booth_of, expect_no_save, grown_booth, open_booth, purse, three_gems, turn }
+import json
+import test_tabs { BrowserTab, css, open_tab, role, wait }
+import ../helpers {
+  booth_of, expect_no_save, grown_booth, open_booth, purse, saved_booth, three_gems, turn, with_jar,
+}
 import ../rules/booth { Booth }
 import ../rules/glass { Color }
 import ../rules/samples { gem }
@@ -139,4 +142,78 @@ test "a full chamber's blends move neither an album's picture nor, by clockwork,
   height = tab.bounding_box(css(".takings")).height
   wait(7s)
   expect tab.is_visible("Peep no. 5") and tab.bounding_box(css(".takings")).height == height
+}
+
+// The ticket's last line, and its total.
+fn foot(tab: BrowserTab) -> List<Text> { tab.texts(css(".ticket li:last-child, .total")) }
+
+const bottle_colors: List<Color> = [:green, :aqua, :amber]
+
+test "the change counts in the purse and the album, but not in the fee or the ledger" {
+  tab = open_booth(with_jar(three_gems(bottle_colors)))
+  turn(tab)
+  expect foot(tab) == ["Keep the change 2¢", "Paid 15¢"] and purse(tab) == "45¢"
+  expect tab.texts(css(".slip :is(li, p)")) == ["Farmer 30¢", "Total 30¢"]
+  tab.click("Album")
+  expect tab.texts(css(".gallery li b")) == ["15¢"]
+  tab.click("Shards")
+  expect tab.texts(css("tbody tr > :nth-child(5)")).sum(cents_in) == 12
+}
+
+test "a repeat is rounded up too, whether or not its viewer tips" {
+  (viewer, change) = each(("sailor", "2¢"), ("mayor", "4¢"))
+  tab = open_booth(with_jar(three_gems(bottle_colors, mirrors: :eight)))
+  turn(tab)
+  expect foot(tab) == ["Keep the change 1¢", "Paid 20¢"]
+  booth = saved_booth(tab)
+  next = "\"next_viewer\":\"{booth.next_viewer.name}\""
+  tab.store(:local, "booth", json.encode(booth).replace(next, "\"next_viewer\":\"{viewer}\""))
+  turn(tab)
+  expect foot(tab) == ["Keep the change {change}", "Paid 10¢"]
+}
+
+test "a ticket that's already round has no line for change" {
+  tab = open_booth(with_jar(three_gems(bottle_colors, lamp: :limelight)))
+  turn(tab)
+  expect foot(tab) == ["Fresh pattern +25% 4¢", "Paid 20¢"]
+}
+
+test "the change can raise the booth's standing" {
+  booth = three_gems(bottle_colors, lamp: :arc)
+  (opened, line, total, standing) = each(
+    (with_jar(booth), "Keep the change 1¢", "Paid 25¢", "Sideshow"),
+    (booth, "Fresh pattern +25% 5¢", "Paid 24¢", "Curiosity"),
+  )
+
+  tab = open_booth(opened)
+  turn(tab)
+  expect foot(tab) == [line, total] and tab.texts(css(".renown b")) == [standing]
+}
+
+test "buying the jar leaves a paid ticket alone, and rounds up the next" {
+  tab = open_booth(three_gems([:ruby, :opal, :ruby], mirrors: :twenty_four))
+  turn(tab)
+  paid = tab.texts(css(".ticket li, .total"))
+  tab.click("Buy a tip jar for 25¢")
+  expect purse(tab) == "$5.09" and paid.last() == "Paid $5.34"
+  expect tab.texts(css(".ticket li, .total")) == paid
+  is_fond = saved_booth(tab).next_viewer.favorite is :opal | :ruby
+  turn(tab)
+  expect foot(tab)[1] == if is_fond { "Paid $2.70" } else { "Paid $2.15" }
+  tab.click("Album")
+  tab.click("Open peep 1, which paid $5.34")
+  expect tab.texts(css("dialog :is(.ticket li, .total)")) == paid
+}
+
+test "a jar that's bought in mid-turn, in this tab or another, rounds up that turn's ticket" {
+  var booth = three_gems([:ruby, :opal, :ruby], mirrors: :twenty_four)
+  _ = booth.show(Tumble { motion: :turn, seed: 1 })
+  tab = open_booth(booth)
+  buyer = if each(true, false) { tab } else { open_tab("/") }
+  tab.click("Turn")
+  wait(600ms)
+  buyer.click("Buy a tip jar for 25¢")
+  wait(2s)
+  expect foot(tab)[0].starts_with("Keep the change")
+  expect cents_in(purse(tab)) == 509 + tab.texts(css(".ticket li b")).sum(cents_in)
 }
