@@ -102,6 +102,14 @@ p, h1, h2, h3, figure { margin: 0 }
 
 .tools { display: flex; gap: 0.2rem }
 
+/* On a laptop the title stands over the view, and the chamber rises beside it, unless a warning is
+   in the way. That leaves room for a ticket of ten lines in a window that's 800 pixels high. */
+@media (min-width: 78rem) {
+  .marquee h1 { margin-inline-start: calc(18rem + 1.4rem) }
+  .marquee + main .chamber { margin-top: -3.8rem }
+  .booth > main { row-gap: 0.5rem }
+}
+
 /* On a tablet the ticket stays beside the view, and the counter goes below it. */
 @media (max-width: 70rem) {
   .booth > main {

@@ -1,6 +1,8 @@
 import json
 import test_tabs { BrowserTab, css, role, wait }
-import ./helpers { booth_of, booth_with, grown_booth, open_booth, purse, saved_booth, turn }
+import ./helpers {
+  booth_of, booth_with, grown_booth, open_booth, purse, saved_booth, three_gems, turn,
+}
 import ./rules/booth { Booth }
 import ./rules/glass { Glass }
 import ./rules/samples { gem }
@@ -144,6 +146,17 @@ test "every part of the counter fits a phone, a tablet and a laptop" {
       expect box.x + box.width <= F64(width)
       expect not box.overlaps(tab.bounding_box(css(".barrel")))
     }
+  }
+}
+
+test "the chamber covers neither the title nor a warning, and the purse stays in the window" {
+  tab = open_booth(three_gems([:ruby, :opal, :ruby], filled: 10))
+  if each(true, false) { tab.store(:local, "booth", "unreadable") }
+  for width in [1130, 1248, 1920] {
+    tab.resize(width, 800)
+    chamber = tab.bounding_box(css(".chamber"))
+    expect not tab.bounding_boxes(css(".marquee > *, .alert")).any(box => box.overlaps(chamber))
+    expect not tab.overflows_horizontally(css(".marquee"))
   }
 }
 

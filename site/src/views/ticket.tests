@@ -7,6 +7,7 @@ import ../rules/booth { Booth }
 import ../rules/glass { Color }
 import ../rules/samples { gem }
 import ../rules/tumble { Tumble }
+import ../rules/viewer { Viewer }
 
 with test_tabs
 
@@ -216,4 +217,45 @@ test "a jar that's bought in mid-turn, in this tab or another, rounds up that tu
   wait(2s)
   expect foot(tab)[0].starts_with("Keep the change")
   expect cents_in(purse(tab)) == 509 + tab.texts(css(".ticket li b")).sum(cents_in)
+}
+
+fn ten_line_booth(filled: Size = 0) -> Booth {
+  with_jar(
+    three_gems([:green, :rose, :ruby], mirrors: :eight, lamp: :arc, spacing: 100.0, filled: filled)
+  )
+}
+
+fn expect_ten_lines_on_laptop(tab: BrowserTab) {
+  expect tab.count(css(".ticket li")) == 10 and tab.bounding_box(css(".booth")).y == 0.0
+  parts = [".ticket", ".chamber", ".turn", ".marquee h1"].map(part => tab.bounding_box(css(part)))
+  for i, box in parts {
+    expect box.x >= 0.0 and box.x + box.width <= 1280.0
+    expect box.y >= 0.0 and box.y + box.height <= 800.0
+    expect not parts[..i].any(other => other.overlaps(box))
+  }
+}
+
+test "a laptop shows ten lines whole, with the chamber and Turn, and shrinks none of them" {
+  tab = open_booth(ten_line_booth())
+  tab.resize(1280, 800)
+  turn(tab)
+  expect foot(tab) == ["Keep the change 4¢", "Paid $3.30"]
+  expect_ten_lines_on_laptop(tab)
+  expect tab.bounding_box(css(".chamber canvas")).width > 266.5
+  expect tab.bounding_boxes(css(".ticket li")).all(line => line.height > 21.0)
+}
+
+test "so it does for every viewer, with a remark of two lines and the rosette" {
+  set_time_limit(2m)
+  var booth = ten_line_booth(filled: 10)
+  _ = booth.show(Tumble { motion: :turn, seed: 1 })
+  muddy = json.encode(booth).replace(`{"favorite":"green"}`, `{"mud":40}`)
+  tab = open_booth(booth)
+  tab.resize(1280, 800)
+  for viewer in Viewer.all {
+    tab.store(:local, "booth", muddy.replace(`"viewer":"farmer"`, "\"viewer\":\"{viewer.name}\""))
+    expect tab.texts(css(".ticket :is(h2, q)"))
+      == [viewer.label, "I can see that in a ditch for free."]
+    expect_ten_lines_on_laptop(tab)
+  }
 }
