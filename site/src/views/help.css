@@ -1,4 +1,4 @@
-.help { width: min(46rem, 100vw - 1.5rem); max-width: none }
+.help { width: min(62rem, 100vw - 1.5rem); max-width: none }
 h2 { color: var(--brass); font-size: 1.7rem; font-style: italic; outline: none }
 
 .topics, .keys { display: grid; grid-template-columns: repeat(auto-fit, minmax(16rem, 1fr)); gap: 0.9rem 2rem; margin-block: 1rem }
