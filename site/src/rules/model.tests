@@ -91,7 +91,12 @@ pub fn ticket_for(scene: Scene, covered: [Covered], favorite: Color, repeats: In
 }
 
 // The same ticket at a booth with a tip jar. A repeat has to pay less than anyone would have fresh.
-pub fn jar_ticket_for(scene: Scene, covered: [Covered], favorite: Color, repeats: Int) -> List<Line> {
+pub fn jar_ticket_for(
+  scene: Scene,
+  covered: [Covered],
+  favorite: Color,
+  repeats: Int,
+) -> List<Line> {
   var lines = ticket_for(scene, covered, favorite, repeats)
   paid = rounded_up(so_far(lines))
   fresh = Color.all.map(other => rounded_up(so_far(ticket_for(scene, covered, other, 0))))

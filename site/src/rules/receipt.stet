@@ -78,32 +78,30 @@ spec fn payment(worth: Int, repeats: Int) -> Int {
   if worth == 0 { 0 } else { 1 + worth / (repeats + 1) }
 }
 
-pub proof fn repeats_earn_less(sight: Sight, favorite: Color, repeats: Size, more: Size) {
-  require 0 < repeats <= more
-  claim if charge(sight, favorite, repeats) returns again {
-    if charge(sight, favorite, 0) returns first { again.total < first.total }
-  }
-
-  claim if charge(sight, favorite, repeats) returns again {
-    if charge(sight, favorite, more) returns later { later.total <= again.total }
-  }
-}
-
-// Nor does a tip make up for it, if the repeat's viewer is fonder of the view than the first was.
-pub proof fn no_viewer_pays_as_much_for_a_repeat(
-  sight: Sight,
-  first_favorite: Color,
-  favorite: Color,
-  repeats: Size,
-) {
-  require repeats > 0
-  claim if charge(sight, favorite, repeats) returns again {
-    if charge(sight, first_favorite, 0) returns first { again.total < first.total }
-  }
-}
-
 // The whole ticket, with any change that the viewer leaves in the tip jar.
 pub fn settle(sight: Sight, favorite: Color, repeats: Size, has_jar: Bool) -> Receipt {
+  spec plain = charge(sight, favorite, repeats)
+  claim if not has_jar { identical(result, plain) }
+
+  // The jar never takes anything off a ticket, and never adds more than 4¢.
+  claim plain.total <= result.total <= plain.total + 4
+
+  // What it adds is one last line, and the others stay as they are.
+  claim if result.total == plain.total {
+    result.lines == plain.lines
+  } else {
+    result.lines == plain.lines + [Line { reason: :change, cents: result.total - plain.total }]
+  }
+
+  claim result.total >= 0 and result.is_repeat() == (repeats > 0)
+
+  // It rounds up every ticket but a repeat that would then pay as much as someone would have fresh.
+  claim if has_jar and result.total != rounded_up(plain.total) {
+    result.total == plain.total and repeats > 0 and any other: Color {
+      rounded_up(plain.total) >= rounded_up(charge(sight, other, 0).total)
+    }
+  }
+
   var receipt = charge(sight, favorite, repeats)
   if not has_jar { return receipt }
 
@@ -114,9 +112,44 @@ pub fn settle(sight: Sight, favorite: Color, repeats: Size, has_jar: Bool) -> Re
   receipt
 }
 
+spec fn rounded_up(cents: Int) -> Int { (cents + 4) / 5 * 5 }
+
 // Whether some viewer would pay no more than a nickel to see this fresh.
 fn is_nickel_view(sight: Sight) -> Bool {
   Color.all.any(favorite => charge(sight, favorite, 0).total <= nickel)
+}
+
+pub proof fn repeats_earn_less(
+  sight: Sight,
+  favorite: Color,
+  repeats: Size,
+  more: Size,
+  has_jar: Bool,
+) {
+  require 0 < repeats <= more
+  claim if settle(sight, favorite, repeats, has_jar) returns again {
+    if settle(sight, favorite, 0, has_jar) returns first { again.total < first.total }
+  }
+
+  claim if settle(sight, favorite, repeats, has_jar) returns again {
+    if settle(sight, favorite, more, has_jar) returns later { later.total <= again.total }
+  }
+}
+
+// Nor does a tip make up for it, if the repeat's viewer is fonder of the view than the first was,
+// or if the jar has been bought in between.
+pub proof fn no_viewer_pays_as_much_for_a_repeat(
+  sight: Sight,
+  first_favorite: Color,
+  favorite: Color,
+  repeats: Size,
+  had_jar: Bool,
+  has_jar: Bool,
+) {
+  require repeats > 0
+  claim if settle(sight, favorite, repeats, has_jar) returns again {
+    if settle(sight, first_favorite, 0, had_jar) returns first { again.total < first.total }
+  }
 }
 
 // The lines for the glass as this viewer sees it. Each percentage applies to the lines above it.
