@@ -5,12 +5,15 @@ import test_tabs { BrowserTab, css, open_blank_tab, wait }
 import ./rules/booth { Booth, Shard }
 import ./rules/glass { Color, Cut, Glass, Piece }
 import ./rules/optics { Lamp, Mirrors }
+import ./rules/point { Point }
 import ./rules/samples { book_with, gem }
 import ./rules/tumble { Tumble }
 
+pub fn booth_with(purse: Int) -> Booth { with_purse(Booth(), purse) }
+
 // Only the rules can change a purse, so this edits a saved game as a cheat would.
-pub fn booth_with(purse: Int) -> Booth {
-  json.decode<Booth>(json.encode(Booth()).replace(`"purse":0`, "\"purse\":{purse}"))
+pub fn with_purse(booth: Booth, purse: Int) -> Booth {
+  json.decode<Booth>(json.encode(booth).replace("\"purse\":{booth.purse}", "\"purse\":{purse}"))
 }
 
 // A booth that has bought a shard of each of these colors, and shown some peeps.
@@ -97,4 +100,70 @@ pub fn three_gems(
 
 pub fn with_jar(booth: Booth) -> Booth {
   json.decode<Booth>(json.encode(booth).replace(`"has_jar":false`, `"has_jar":true`))
+}
+
+pub fn with_clockwork(booth: Booth) -> Booth {
+  json.decode<Booth>(json.encode(booth).replace(`"has_clockwork":false`, `"has_clockwork":true`))
+}
+
+// It has $60, a petal of each color in the chamber, and shards 10 to 12 in the drawer.
+pub fn busy_booth() -> Booth {
+  glass = Color.all.map(color => Glass { color, cut: :petal }) + [
+    Glass { color: :violet, cut: :petal },
+    Glass { color: :opal, cut: :slab },
+    Glass { color: :ruby, cut: :gem },
+  ]
+
+  pieces = List.filled_by(glass.size, i => Piece { id: i + 1, glass: glass[i] })
+  var booth = booth_of(pieces, mirrors: :twelve, lamp: :gas)
+  for id in 10..=12 { booth.set_aside(id) }
+  with_purse(with_clockwork(with_jar(booth)), 6000)
+}
+
+// Its next peep pays $23.86, and wins Best in Fair.
+pub fn winning_booth() -> Booth {
+  json.decode<Booth>(
+    json.fill(
+      `{"shards":?, "mirrors":?, "owned_mirrors":?, "lamp":?, "next_viewer":?, "pins":3, "next_id":4}`,
+      [
+        pinned_slab(1, :ruby, Point { x: -5.0, y: 635.0 }, 2.0),
+        pinned_slab(2, :opal, Point { x: -94.0, y: 882.0 }, 2.0),
+        pinned_slab(3, :violet, Point { x: -71.0, y: 348.0 }, 3.0),
+      ],
+      Mirrors.twenty_four,
+      Mirrors.all,
+      Lamp.arc,
+      "mayor",
+    )
+  )
+}
+
+fn pinned_slab(id: Int, color: Color, at: Point, angle: F64) -> Shard {
+  Shard { piece: Piece { id, glass: Glass { color, cut: :slab }, at, angle }, is_pinned: true }
+}
+
+// The middle of an element, measured from the window's corner.
+pub fn middle_of(tab: BrowserTab, target: Str) -> Point {
+  box = tab.bounding_box(target)
+  Point { x: box.x + box.width / 2.0, y: box.y + box.height / 2.0 }
+}
+
+pub type Hand = mouse | finger
+
+// Clicks or taps a spot of the window, whatever has come to be there.
+pub fn press_at(tab: BrowserTab, spot: Point, hand: Hand) {
+  page = css("html")
+  corner = tab.bounding_box(page)
+  (x, y) = (spot.x - corner.x, spot.y - corner.y)
+  match hand {
+    :mouse => {
+      tab.point_at(page, x, y)
+      tab.pointer_down()
+      tab.pointer_up()
+    }
+    :finger => {
+      tab.finger_down(page, x, y)
+      tab.finger_up()
+    }
+  }
 }

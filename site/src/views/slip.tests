@@ -1,7 +1,6 @@
 import json
 import test_tabs { BrowserTab, css, open_tab, wait }
-import ../helpers { open_booth, purse, saved_booth, three_gems, turn }
-import ../rules/booth { Booth }
+import ../helpers { open_booth, purse, saved_booth, three_gems, turn, with_clockwork }
 
 with test_tabs
 
@@ -30,17 +29,13 @@ test "a fee is paid on its own slip, counts only in the purse, and stays until t
   expect saved_booth(tab).purse == saved_booth(tab).takings + 30
 }
 
-fn with_clockwork(booth: Booth) -> Text {
-  json.encode(booth).replace(`"has_clockwork":false`, `"has_clockwork":true`)
-}
-
 test "the mirrors have to match too, and filling a commission stops the clockwork" {
   tab = open_booth(three_gems([:green, :aqua, :amber], mirrors: :eight))
   turn(tab)
   expect ticket(tab) == "19¢"
   tab.click("Fit 6 reflections")
   expect purse(tab) == "19¢" and slip(tab).is_empty()
-  tab.store(:local, "booth", with_clockwork(saved_booth(tab)))
+  tab.store(:local, "booth", json.encode(with_clockwork(saved_booth(tab))))
   tab.click("Clockwork")
   wait(15s)
   expect slip(tab) == ["Farmer 30¢", "Total 30¢"] and not tab.is_checked("Clockwork")
@@ -54,7 +49,7 @@ test "the mirrors have to match too, and filling a commission stops the clockwor
 }
 
 test "two tabs that turn at the same time earn a fee once, and both clockworks stop" {
-  first = open_booth(json.decode<Booth>(with_clockwork(three_gems([:green, :aqua, :amber]))))
+  first = open_booth(with_clockwork(three_gems([:green, :aqua, :amber])))
   second = open_tab("/")
   second.set_frame_rate(5)
   for tab in [first, second] {
@@ -94,7 +89,7 @@ test "the mayor pays no fee before his commission is on offer" {
 
 test "on a phone, the shop stays put as the clockwork brings a slip or a note" {
   booth = three_gems([:lemon, :amber, :aqua], mirrors: :eight)
-  tab = open_booth(json.decode<Booth>(with_clockwork(booth)))
+  tab = open_booth(with_clockwork(booth))
   tab.resize(390, 800)
   for brought in [".slip", ".missed"] {
     tab.press("c")
