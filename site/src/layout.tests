@@ -1,10 +1,14 @@
 // A peep never moves a button of the shop or of Shards.
-import test_tabs { BrowserTab, css, wait }
+import json
+import random
+import test_tabs { BrowserTab, css, role, wait }
 import ./helpers {
   busy_booth, middle_of, open_booth, press_at, saved_booth, three_gems, with_clockwork, with_jar,
+  winning_booth, with_purse, turn,
 }
 import ./rules/booth { Booth }
 import ./rules/glass { Glass }
+import ./rules/tumble { Tumble }
 
 with test_tabs
 
@@ -82,4 +86,96 @@ test "with a ticket's total just off a phone's screen, a tap that's aimed at the
   after = saved_booth(tab)
   expect after.purse == before - 20
   expect after.shards.last()?.piece.glass == Glass { color: :amber, cut: :petal }
+}
+
+// Every button of the open part of the counter has to stay put through these steps.
+fn expect_no_move(tab: BrowserTab, steps: fn()) {
+  buttons = css(".counter button")
+  (names, boxes) = (tab.texts(css(".counter .name")), tab.bounding_boxes(buttons))
+  steps()
+  expect tab.texts(css(".counter .name")) == names
+  for i, now in tab.bounding_boxes(buttons) {
+    expect (now.x - boxes[i].x).abs() <= 1.0 and (now.y - boxes[i].y).abs() <= 1.0
+    expect (now.width - boxes[i].width).abs() <= 1.0 and (now.height - boxes[i].height).abs() <= 1.0
+  }
+}
+
+// A booth as it is at first, and then after each of some peeps.
+fn run_of(take booth: Booth, peeps: Int) -> List<Text> {
+  var saves: List<Text> = [json.encode(booth)]
+  for seed in 0..peeps {
+    _ = booth.show(Tumble { motion: :turn, seed })
+    saves.push(json.encode(booth))
+  }
+
+  saves
+}
+
+// Between them, these change all that a peep can: the ticket, slips and notes, the standing, the
+// rosette, the length of the purse, the queue, the patterns seen lately and the ledger's figures.
+fn eventful_runs() -> List<List<Text>> {
+  [
+    run_of(three_gems([:lemon, :amber, :aqua], mirrors: :eight), 2),
+    run_of(three_gems([:lemon, :amber, :aqua], mirrors: :eight, filled: 1), 1),
+    run_of(three_gems([:green, :aqua, :amber], mirrors: :twelve), 1),
+    run_of(three_gems([:ruby, :opal, :ruby], mirrors: :twenty_four, filled: 9), 1),
+    run_of(with_purse(three_gems([:ruby, :opal, :ruby], mirrors: :twenty_four), 999_999), 1),
+    run_of(winning_booth(), 1),
+    run_of(busy_booth(), 12),
+  ]
+}
+
+test "no peep moves any button of the shop or of Shards, in any window and at any scroll" {
+  set_time_limit(3m)
+
+  // These include both sides of the widths at which the counter changes its place.
+  width = each(320, 390, 704, 705, 820, 1120, 1121, 1280)
+  var rng = random.new(width)
+  tab = open_window(Booth(), width, 560 + rng.below(600))
+  for part in ["Shop", "Shards"] {
+    tab.click(part)
+    for saves in eventful_runs() {
+      tab.store(:local, "booth", saves[0])
+      for save in saves[1..] {
+        // A third of the time it's at the top, where a browser makes up for nothing that moves, and
+        // a third of the time it's at the foot, where a shorter page would pull it back.
+        page = tab.bounding_box(css(".booth"))
+        scroll = F64(rng.below(3000) - 1000) / 1000.0 * page.height
+        scroll_to(tab, css(".booth"), -scroll)
+        expect_no_move(tab, () => tab.store(:local, "booth", save))
+      }
+    }
+  }
+}
+
+test "nor does a peep rearrange a ledger that has been sorted" {
+  set_time_limit(2m)
+  column = each("Shard", "Seen", "Mud", "Adds", "Earned")
+  saves = run_of(busy_booth(), 4)
+  tab = open_window(busy_booth(), 1280, 800)
+  tab.click("Shards")
+  tab.click(role(:button, column))
+  for save in saves[1..] { expect_no_move(tab, () => tab.store(:local, "booth", save)) }
+}
+
+test "nor does the peep that ends a warning, or one that takes the focus off the ticket" {
+  set_time_limit(2m)
+  width = each(320, 820, 1280)
+  tab = open_window(Booth(), width, 800)
+  tab.store(:local, "booth", "unreadable")
+  expect tab.count(role(:alert)) == 1
+  expect_no_move(tab, () => turn(tab))
+  expect tab.count(role(:alert)) == 0
+
+  saves = run_of(three_gems([:green, :rose, :ruby], lamp: :arc, spacing: 100.0), 1)
+  tab.store(:local, "booth", saves[1])
+  tab.click("Overlaps 3 blends")
+  tab.store(:local, "booth", saves[1].replace(`"is_pinned":true`, `"is_pinned":false`))
+  scroll_to(tab, css(".counter"), 0.0)
+  expect_no_move(tab, () => {
+    while tab.count(css(".overlaps")) > 0 {
+      tab.press("t")
+      wait(2s)
+    }
+  })
 }
