@@ -53,7 +53,7 @@ p, h1, h2, h3, figure { margin: 0 }
 }
 
 .marquee, .booth > main { max-width: 100rem; margin-inline: auto; padding-inline: 1.25rem }
-.marquee { display: flex; align-items: center; gap: 0.5rem 2rem; padding-block: 0.5rem 0.8rem }
+.marquee { display: flex; align-items: center; gap: 0.5rem 2rem; height: 4.17rem; padding-block: 0.5rem 0.8rem }
 
 .marquee h1 {
   margin-inline-end: auto;
@@ -69,8 +69,6 @@ p, h1, h2, h3, figure { margin: 0 }
 .purse small { color: var(--faded) }
 .purse strong { color: var(--brass); font: 700 1.8rem/1.1 var(--font-heading); font-variant-numeric: lining-nums tabular-nums }
 
-.booth > .alert { width: fit-content; max-width: calc(100% - 1.4rem); margin: 0 auto 0.8rem }
-
 .booth > main {
   display: grid;
   grid-template:
@@ -83,8 +81,17 @@ p, h1, h2, h3, figure { margin: 0 }
 
 .stage { grid-area: stage }
 .counter { grid-area: counter }
-.takings { grid-area: takings }
 .chamber { grid-area: chamber }
+
+/* A peep mustn't move the counter's buttons, so nothing that it changes may set the size of any part
+   of the page. The longest ticket just fits here, and with a slip or its blends it may scroll. */
+.takings { grid-area: takings; height: 35rem; overflow-y: auto }
+
+/* A peep ends this warning, so it lies over the view and takes no room. */
+main > .alert { grid-area: stage; z-index: 1; justify-self: center; margin: 0 }
+
+/* A browser scrolls the page to follow what's at the top of the window, such as a ticket's line. */
+.marquee, main > :not(.counter) { overflow-anchor: none }
 
 .panel { display: grid; gap: 0.5rem; padding: 0.65rem 0.8rem 0.8rem; border: 1px solid var(--seam); border-radius: var(--radius); background: var(--panel) }
 .chamber h2, .counter h3 { display: flex; justify-content: space-between; align-items: baseline; gap: 1rem; color: var(--brass); font-size: 1.05rem }
@@ -102,30 +109,30 @@ p, h1, h2, h3, figure { margin: 0 }
 
 .tools { display: flex; gap: 0.2rem }
 
-/* On a laptop the title stands over the view, and the chamber rises beside it, unless a warning is
-   in the way. That leaves room for a ticket of ten lines in a window that's 800 pixels high. */
+/* On a laptop the title stands over the view, and the chamber rises beside it. That leaves room for
+   a ticket of ten lines in a window that's 800 pixels high. */
 @media (min-width: 78rem) {
   .marquee h1 { margin-inline-start: calc(18rem + 1.4rem) }
-  .marquee + main .chamber { margin-top: -3.8rem }
+  .chamber { margin-top: -3.8rem }
   .booth > main { row-gap: 0.5rem }
 }
 
-/* On a tablet the ticket stays beside the view, and the counter goes below it. */
+/* On a tablet the counter goes below the view, and the ticket runs down beside them both. */
 @media (max-width: 70rem) {
   .booth > main {
     grid-template:
       "stage chamber" auto
-      "stage takings" 1fr
-      "counter counter" auto / minmax(0, 1fr) 18rem;
+      "stage takings" auto
+      "counter takings" 1fr / minmax(0, 1fr) 18rem;
   }
 
-  .marquee { flex-wrap: wrap; column-gap: 1.2rem }
+  .marquee { column-gap: 1.2rem }
 }
 
 @media (max-width: 44rem) {
   .booth > main { grid-template: "stage" "chamber" "takings" "counter" / minmax(0, 1fr) }
   .marquee, .booth > main { padding-inline: 0.7rem }
-  .marquee { display: grid; grid-template: "title tools" "renown purse" / 1fr auto; gap: 0.2rem 0.6rem }
+  .marquee { display: grid; grid-template: "title tools" auto "renown purse" 3.6rem / 1fr auto; gap: 0.2rem 0.6rem; height: auto }
   .marquee h1 { grid-area: title; font-size: 1.8rem }
   .tools { grid-area: tools; justify-content: end }
   .renown { grid-area: renown }
@@ -134,7 +141,6 @@ p, h1, h2, h3, figure { margin: 0 }
   /* The title scrolls away, and the purse stays in sight of the shop. */
   .marquee { position: sticky; top: -2.4rem; z-index: 5; margin-bottom: 0.3rem; padding-bottom: 0.4rem; background: var(--night) }
 
-  /* Tickets differ in length, and the clockwork mustn't move the shop from under a finger. Nor
-     must it as it stops for a slip. */
-  .takings.steady, .takings:has(.slip) { height: 35rem; overflow-y: auto }
+  /* The paper fills its place, or a short ticket would leave a gap above the counter. */
+  .takings { display: grid; grid-template-rows: auto 1fr }
 }

@@ -107,16 +107,16 @@ view Page() {
         </button>
       </div>
     </header>
-    if game.is_save_unreadable {
-      <p class="alert warning" role="alert">
-        "Your saved game couldn't be read, so this is a new booth. If you play on, it takes the old "
-        "one's place."
-      </p>
-    }
     <main>
+      if game.is_save_unreadable {
+        <p class="alert warning" role="alert">
+          "Your saved game couldn't be read, so this is a new booth. If you play on, it takes the old "
+          "one's place."
+        </p>
+      }
       <Eyepiece/>
       <Chamber marked={@marked} on.point={@marked = value}/>
-      <div class="takings" class.steady={game.is_wound}>
+      <div class="takings">
         <div role="status">
           if game.booth.last_peep is some(peep) { <Slip orders={game.booth.orders} peep={peep}/> }
         </div>

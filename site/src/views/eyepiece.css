@@ -58,7 +58,8 @@
 .clockwork { align-items: center; margin: 0 0 0 0.4rem; font: 600 1rem var(--font-heading) }
 .clockwork input { margin-block: 0 }
 
-.queue { min-height: 1.5em; color: var(--faded); text-align: center }
+/* It has room for a second line, which some viewers need on a small phone. */
+.queue { align-content: center; height: 2.2em; margin-block: -0.35em; line-height: 1.1; color: var(--faded); text-align: center }
 .queue b { color: var(--cream); font-weight: 600 }
 
 /* The payment pops up at the foot of the barrel, and stays until the next one. */

@@ -14,7 +14,7 @@ li small { color: var(--faded); font-size: 0.75rem }
 .spread { display: grid; grid-template-columns: minmax(0, 1fr) 18rem; gap: 1.5rem; align-items: center; outline: none }
 .spread > :global(.picture) { align-self: start; box-shadow: 0 0 0 4px #b9822d }
 
-@media (44rem < width <= 70rem) {
+@media (60rem < width <= 70rem) {
   ol { grid-template-columns: repeat(5, 1fr) }
 }
 

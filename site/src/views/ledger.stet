@@ -42,6 +42,12 @@ fn entry_for(shard: Shard) -> Entry {
 // `on.point` gives the id of the shard whose row has the pointer or the focus.
 pub view Ledger(on.point: Int?) {
   live entries = game.booth.shards.filter(shard => shard.is_in_chamber).map(entry_for)
+  live ids = @entries.map(entry => entry.id)
+
+  // The table sorts these, and each row shows its shard's latest figures. A peep doesn't change
+  // them, or it would shuffle the rows, and their buttons, under the player's finger.
+  var ranked = @entries
+
   live columns = [
     column("name", "Shard"),
     column("seen", "Seen"),
@@ -50,7 +56,13 @@ pub view Ledger(on.point: Int?) {
     column("earned", "Earned"),
     actions_column("Set aside", width: 48),
   ]
-  live table = data_table.table(@entries, entry => "{entry.id}", @columns)
+  live table = data_table.table(@ranked, entry => "{entry.id}", @columns)
+
+  task rank {
+    restart on @ids, @table.sorts
+
+    @ranked = @entries
+  }
 
   <div class="ledger" tabindex="-1">
     <data_table.Table table={@table} label="Shards in the chamber" cards={false} class="records">
@@ -59,12 +71,16 @@ pub view Ledger(on.point: Int?) {
           table={@table}
           index={index}
           row={row}
-          cell={Cell}
           on.pointerenter={on.point(row.record.id)}
           on.pointerleave={on.point(none)}
           on.focusin={on.point(row.record.id)}
           on.focusout={on.point(none)}
-        />
+        >
+          view cell(ranked, field) {
+            latest = @entries.first_where(entry => entry.id == ranked.id) else return
+            <Cell entry={latest} field={field}/>
+          }
+        </data_table.TableRow>
       }
     </data_table.Table>
     <p class="hint">
@@ -73,7 +89,7 @@ pub view Ledger(on.point: Int?) {
       "its last {recent_peeps} peeps. If that's " <span class="loss">"below zero"</span>
       ", it spoils more than it gives. Prune one at a time, since each changes the rest. "
       <b>"Earned"</b>
-      " is its share of all the takings."
+      " is its share of all the takings. Peeps don't reorder the rows, so sort again to catch up."
     </p>
     <Drawer shards={game.booth.shards.filter(shard => not shard.is_in_chamber)}/>
   </div>

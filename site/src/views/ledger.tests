@@ -44,6 +44,19 @@ test "the ledger sorts by what a shard adds" {
   expect tab.texts(css("tbody .name")) == ["Green gem no. 22", "Opal gem no. 33", "Ruby gem no. 11"]
 }
 
+test "a sorted ledger shows a peep's figures in the old order, until it's sorted again" {
+  tab = open_booth(booth_of([gem(1, :ruby, 0.0, 760.0), gem(2, :green, 0.0, 330.0)]))
+  earned = css("tbody tr > :nth-child(5)")
+  for button in ["Shards", role(:button, "Earned"), "Nudge"] { tab.click(button) }
+  wait(2s)
+  figures = saved_booth(tab).shards.map(shard => money(shard.record.earned))
+  expect figures[0] != figures[1] and tab.texts(earned) == figures
+
+  // The order goes from rising to falling, to none, and then to rising again.
+  for _ in 0..3 { tab.click(role(:button, "Earned")) }
+  expect tab.texts(earned) == figures.reversed()
+}
+
 test "setting the culprit aside clears the mud, and it can be put back or sold" {
   tab = open_spoiled_ruby()
   tab.click("Set aside Green gem no. 22")

@@ -60,11 +60,6 @@ button.tile:enabled:hover { background: #43304f }
 .sundry .tile { display: flex; align-items: center; gap: 0.5rem; padding-inline: 0.6rem; font-size: 0.8rem }
 .sundry .price { margin-inline-start: auto }
 
-@media (48rem < width <= 70rem) {
-  .shop { grid-template-columns: 1fr 1fr; column-gap: 1.2rem; align-items: start }
-  section:first-child { grid-row: span 5 }
-}
-
-@media (max-width: 30rem) {
+@media (max-width: 30rem), (44rem < width <= 48rem) {
   .mirrors, .lamps { grid-template-columns: repeat(3, 1fr) }
 }

@@ -1,7 +1,7 @@
 /* The ticket is torn along its top and bottom. */
 .ticket {
   display: grid;
-  align-content: start;
+  grid-template-rows: auto 1fr;
   gap: 0.55rem;
   padding: 1.05rem 1rem;
   background: linear-gradient(#fbf2dd, #efdfbc);
@@ -41,5 +41,5 @@ li.loss, li.loss small { color: #a01d1d }
   font-variant-numeric: lining-nums;
 }
 
-.handbill { padding: 1.4rem 1.2rem; font: 1.05rem/1.35 var(--font-heading) }
+.handbill { grid-template-rows: none; align-content: center; padding: 1.4rem 1.2rem; font: 1.05rem/1.35 var(--font-heading) }
 .handbill h2 { color: #a01d1d; font-size: 1.7rem; font-style: italic; text-align: center }

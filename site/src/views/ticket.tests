@@ -145,6 +145,18 @@ test "a full chamber's blends move neither an album's picture nor, by clockwork,
   expect tab.is_visible("Peep no. 5") and tab.bounding_box(css(".takings")).height == height
 }
 
+test "a ticket that's too long for its place scrolls to its total" {
+  set_time_limit(2m)
+  tab = open_booth(grown_booth(List.filled_by(21, i => Color.all[i % 9]), :six, :arc, 3))
+  tab.resize(each(320, 820, 1280), 800)
+  tab.click(css(".overlaps button"))
+  place = tab.bounding_box(css(".takings"))
+  expect tab.bounding_box(css(".ticket")).height > place.height
+  tab.scroll_by(css(".overlaps button"), 0.0, 5000.0)
+  (scrolled, total) = (tab.bounding_box(css(".takings")), tab.bounding_box(css(".total")))
+  expect scrolled.y <= total.y and total.y + total.height <= scrolled.y + scrolled.height
+}
+
 // The ticket's last line, and its total.
 fn foot(tab: BrowserTab) -> List<Text> { tab.texts(css(".ticket li:last-child, .total")) }
 
