@@ -152,17 +152,23 @@ pub type Hand = mouse | finger
 
 // Clicks or taps a spot of the window, whatever has come to be there.
 pub fn press_at(tab: BrowserTab, spot: Point, hand: Hand) {
-  page = css("html")
-  corner = tab.bounding_box(page)
+  // A test has to aim at something that isn't behind a dialog.
+  front = match tab.count(css("dialog")) {
+    0 => css("html")
+    1 => css("dialog")
+    else => css("dialog", showing: "Start over?")
+  }
+
+  corner = tab.bounding_box(front)
   (x, y) = (spot.x - corner.x, spot.y - corner.y)
   match hand {
     :mouse => {
-      tab.point_at(page, x, y)
+      tab.point_at(front, x, y)
       tab.pointer_down()
       tab.pointer_up()
     }
     :finger => {
-      tab.finger_down(page, x, y)
+      tab.finger_down(front, x, y)
       tab.finger_up()
     }
   }
