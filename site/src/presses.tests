@@ -2,10 +2,11 @@
 import test_tabs { BrowserTab, css, wait }
 import ./helpers {
   Hand, expect_no_save, grown_booth, middle_of, open_booth, press_at, purse, saved_booth, turn,
-  winning_booth,
+  winning_booth, with_purse, three_gems,
 }
 import ./rules/booth { Booth }
 import ./rules/point { Point }
+import ./rules/tumble { Tumble }
 
 with test_tabs
 
@@ -51,4 +52,116 @@ test "a double click on Keep the booth open leaves the winning view as it is" {
   wait(3s)
   expect tab.count(css("dialog")) == 0
   expect saved_booth(tab).peep_count == 1 and purse(tab) == "$23.86"
+}
+
+// The buttons that open each dialog, and then the one that closes it.
+table way_through(dialog: Dialog) -> List<Text> {
+  :help       => ["How to play", "Back to the booth"]
+  :no         => ["How to play", "Start over", "Cancel"]
+  :yes        => ["How to play", "Start over", "Pack up the booth"]
+  :album_page => ["Album", "Open peep 1, which paid 13¢", "Close"]
+  :commission => ["Commissions", "Open the Farmer commission, which paid 30¢", "Close"]
+  :prize      => ["Nudge", "Keep the booth open"]
+}
+
+type Dialog = help | no | yes | album_page | commission | prize
+
+fn booth_for(dialog: Dialog) -> Booth {
+  if dialog == :prize { return winning_booth() }
+  var booth = three_gems([:green, :aqua, :amber])
+  _ = booth.show(Tumble { motion: :turn, seed: 1 })
+  with_purse(booth, 10_000)
+}
+
+// The first press has to close a dialog. The second, which is late and a little off its mark, has
+// to leave the screen and the saved game as the first one did.
+fn expect_double_to_be_single(tab: BrowserTab, spot: Point, hand: Hand) {
+  dialogs = tab.count(css("dialog"))
+  press_at(tab, spot, hand)
+  wait(500ms)
+  expect tab.count(css("dialog")) < dialogs
+  shown = tab.screen()
+  expect_no_save(tab, () => press_at(tab, spot + Point { x: 4.0, y: -4.0 }, hand))
+  expect tab.screen() == shown
+}
+
+test "a double click or tap on any dialog's way out does just what a single one does" {
+  set_time_limit(2m)
+  dialog = each(Dialog.all)
+  (width, height, hand) = each((1440, 900, Hand.mouse), (390, 664, Hand.finger))
+  tab = open_booth(booth_for(dialog))
+  tab.resize(width, height)
+  buttons = way_through(dialog)
+  exit = buttons[buttons.size - 1]
+  for button in buttons[..buttons.size - 1] { tab.click(button) }
+  wait(8s)
+  tab.hover(exit)
+  expect_double_to_be_single(tab, middle_of(tab, exit), hand)
+}
+
+test "so does one outside a dialog, whatever is behind it" {
+  set_time_limit(2m)
+  hand = each(Hand.mouse, Hand.finger)
+  tab = open_booth(booth_for(:help))
+  tab.resize(2560, 1440)
+  for behind in [
+    css(".barrel"),
+    "Pin Green gem no. 1",
+    "Sound",
+    "Shards",
+    "Buy Aqua petal for 20¢",
+  ] {
+    box = tab.bounding_box(behind)
+    tab.press("?")
+    wait(1s)
+    expect_double_to_be_single(tab, Point { x: box.x + box.width / 2.0, y: box.y + 12.0 }, hand)
+  }
+}
+
+test "a double click or tap that opens a dialog leaves it open" {
+  set_time_limit(2m)
+  dialog = each(Dialog.help, Dialog.no, Dialog.album_page)
+  hand = each(Hand.mouse, Hand.finger)
+  tab = open_booth(booth_for(dialog))
+  buttons = way_through(dialog)
+  opener = buttons[buttons.size - 2]
+  for button in buttons[..buttons.size - 2] { tab.click(button) }
+  wait(1s)
+  dialogs = tab.count(css("dialog"))
+  expect_no_save(tab, () => press_twice(tab, middle_of(tab, opener), hand, 500ms))
+  expect tab.count(css("dialog")) == dialogs + 1
+}
+
+test "after a dialog closes, keys and other places work at once, and that place a second later" {
+  set_time_limit(2m)
+  next = each("key", "elsewhere", "later")
+  tab = open_booth(booth_for(:prize))
+  tab.resize(1440, 900)
+  turn(tab)
+  wait(2s)
+  spot = middle_of(tab, "Keep the booth open")
+  press_twice(tab, spot, :mouse, 100ms)
+  match next {
+    "key" => tab.press_in("Turn", "enter")
+    "elsewhere" => tab.click("Turn")
+    else => {
+      wait(900ms)
+      press_at(tab, spot, :mouse)
+    }
+  }
+
+  wait(2s)
+  expect saved_booth(tab).peep_count == 2
+}
+
+test "a touch that's interrupted is no first half" {
+  tab = open_booth(booth_for(:help))
+  tab.resize(2560, 1440)
+  spot = middle_of(tab, "Sound")
+  tab.finger_down("Sound", 10.0, 10.0)
+  tab.cancel_touch()
+  tab.press("?")
+  wait(1s)
+  press_at(tab, spot, :finger)
+  expect tab.count(css("dialog")) == 0
 }
