@@ -9,6 +9,7 @@ import ./chimes
 import ./game
 import ./keys { Shortcut }
 import ./money { money }
+import ./presses
 import ./rules/booth { Booth }
 import ./views/chamber { Chamber }
 import ./views/commissions { Commissions }
@@ -87,6 +88,7 @@ fn run(shortcut: Shortcut) {
 view Page() {
   <div
     class="booth dark"
+    on.mount={presses.drop_second_halves()}
     on.keydown={if @listener.press(event, keys.commands) is some(id) { run(id) }}
   >
     <header class="marquee">
