@@ -1,5 +1,7 @@
 import test_tabs { BrowserTab, css, wait }
-import ../helpers { booth_of, expect_no_save, open_booth, saved_booth }
+import ../helpers {
+  Hand, booth_of, expect_no_save, middle_of, open_booth, press_at, saved_booth, winning_booth,
+}
 import ../keys
 import ../rules/booth { Booth }
 import ../rules/glass { Color, Glass, Piece }
@@ -74,6 +76,28 @@ test "a prize that interrupts a drag doesn't leave the tube following the pointe
   tab.point_at(css(".barrel"), 300.0, 250.0)
   wait(3s)
   expect saved_booth(tab).peep_count == 1 and tab.count(css(".controls.busy")) == 0
+}
+
+// This returns within a twentieth of a second of the prize's appearing.
+fn wait_for_prize(tab: BrowserTab) {
+  while tab.count(css(".prize")) == 0 { wait(50ms) }
+}
+
+test "the next press of Turn or Nudge doesn't dismiss the prize" {
+  set_time_limit(2m)
+  (width, height, button, hand) =
+    each((390, 664, "Turn", Hand.finger), (1366, 768, "Nudge", Hand.mouse))
+  tab = open_booth(winning_booth())
+  tab.resize(width, height)
+  spot = middle_of(tab, button)
+  press_at(tab, spot, hand)
+  wait_for_prize(tab)
+  wait(150ms)
+  press_at(tab, spot, hand)
+  wait(2s)
+  expect tab.count(css(".prize")) == 1
+  press_at(tab, middle_of(tab, "Keep the booth open"), hand)
+  expect tab.count(css(".prize")) == 0
 }
 
 // Fine glass, which this seed happens to lay out so well that any nudge wins.
