@@ -5,6 +5,7 @@ import ../helpers {
 import ../keys
 import ../rules/booth { Booth }
 import ../rules/glass { Color, Glass, Piece }
+import ../rules/point { Point }
 import ../rules/samples { gem }
 import ../rules/tumble { Tumble }
 
@@ -97,6 +98,44 @@ test "the next press of Turn or Nudge doesn't dismiss the prize" {
   wait(2s)
   expect tab.count(css(".prize")) == 1
   press_at(tab, middle_of(tab, "Keep the booth open"), hand)
+  expect tab.count(css(".prize")) == 0
+}
+
+fn open_prize() -> BrowserTab {
+  tab = open_booth(winning_booth())
+  tab.click("Nudge")
+  wait_for_prize(tab)
+  tab
+}
+
+test "no press closes the prize in its first second, or lets Space close it, and then one does" {
+  set_time_limit(2m)
+  hand = each(Hand.mouse, Hand.finger)
+  tab = open_prize()
+  for _ in 0..4 {
+    for spot in [
+      Point { x: 5.0, y: 400.0 },
+      middle_of(tab, css(".prize .picture")),
+      middle_of(tab, "Keep the booth open"),
+    ] {
+      press_at(tab, spot, hand)
+      expect tab.count(css(".prize")) == 1
+    }
+
+    tab.press("space")
+    wait(300ms)
+  }
+
+  press_at(tab, middle_of(tab, "Keep the booth open"), hand)
+  expect tab.count(css(".prize")) == 0 and saved_booth(tab).peep_count == 1
+}
+
+test "the keys close the prize even in its first second" {
+  set_time_limit(2m)
+  key = each("escape", "enter", "space")
+  tab = open_prize()
+  tab.press("tab")
+  tab.press(key)
   expect tab.count(css(".prize")) == 0
 }
 
