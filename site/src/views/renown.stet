@@ -37,6 +37,13 @@ view Rosette() {
 
 // A player may be clicking or pressing Turn as this opens, and that mustn't dismiss it unseen.
 pub view PrizeGiving(winner: Peep, on.close) {
+  var is_seen = false
+
+  task give_time_to_see {
+    await sleep(1s)
+    @is_seen = true
+  }
+
   <dialog.AlertDialog class="prize" aria-label="Best in Fair" on.close={on.close()}>
     <div class="stack">
       <h2 tabindex="-1" autofocus>"Best in Fair"</h2>
@@ -45,7 +52,14 @@ pub view PrizeGiving(winner: Peep, on.close) {
         "{winner.viewer.label} paid " <b>{money(winner.paid())}</b> " for this, on peep no. "
         "{winner.number.with_commas()}, and the judges have pinned the blue ribbon to your awning."
       </p>
-      <button class="primary" on.click={on.close()}>"Keep the booth open"</button>
+      // An early press doesn't take the focus either. A key's click has no count.
+      <button
+        class="primary"
+        on.mousedown={if not @is_seen { event.prevent_default() }}
+        on.click={if @is_seen or event.click_count == 0 { on.close() }}
+      >
+        "Keep the booth open"
+      </button>
     </div>
   </dialog.AlertDialog>
 }

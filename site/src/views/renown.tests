@@ -42,6 +42,7 @@ test "the prize is given once, and the game goes on" {
   nudge(tab)
   tab.press("space")
   expect tab.has_text(css("dialog"), "on peep no. 1")
+  wait(1s)
   tab.click("Keep the booth open")
   nudge(tab)
   expect tab.count(css("dialog")) == 0 and tab.texts(css(".renown b")) == ["Best in Fair"]
@@ -58,6 +59,7 @@ test "taking the prize leaves the saved game as the winning peep left it" {
   expect tab.has_text(css("dialog"), "on peep no. 1")
   expect_no_save(tab, () => {
     for command in keys.commands { tab.press(command.keys) }
+    wait(1s)
     if is_escape { tab.press("escape") } else { tab.click("Keep the booth open") }
   })
 
