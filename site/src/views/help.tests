@@ -1,7 +1,8 @@
 import json
 import test_tabs { BrowserTab, css, open_tab, role, wait }
 import ../helpers {
-  booth_with, expect_no_save, grown_booth, open_booth, purse, saved_booth, three_gems,
+  booth_with, expect_no_save, grown_booth, open_booth, purse, saved_booth, three_gems, turn,
+  winning_booth,
 }
 import ../rules/booth { Booth }
 
@@ -103,6 +104,38 @@ test "a tab that was left with its clockwork on doesn't pay into the new booth" 
   forgotten.show()
   wait(5s)
   expect saved_booth(forgotten) == Booth()
+}
+
+test "starting over ends the warning of an unreadable save for good, and keeps its text" {
+  cut_short = json.encode(Booth()).first_bytes(200)
+  tab = open_booth(Booth())
+  tab.store(:local, "booth", cut_short)
+  tab.reload()
+  expect tab.count(role(:alert)) == 1
+  start_over(tab)
+  for _ in 0..2 {
+    expect tab.count(role(:alert)) == 0 and tab.stored(:local, "booth.unread") == cut_short
+    tab.reload()
+  }
+}
+
+test "starting over closes another tab's prize" {
+  set_time_limit(2m)
+  winner = open_booth(winning_booth())
+  turn(winner)
+  expect winner.count(css(".prize")) == 1
+  start_over(open_tab("/"))
+  wait(200ms)
+  expect winner.count(css(".prize")) == 0
+}
+
+test "starting over stops another tab's turn, even if the booth was new already" {
+  other = open_booth(Booth())
+  tab = open_tab("/")
+  other.click("Turn")
+  start_over(tab)
+  wait(3s)
+  expect saved_booth(tab) == Booth() and purse(tab) == "0¢" and purse(other) == "0¢"
 }
 
 type Activity = turning | dragging | wound_and_resting | wound_and_turning
