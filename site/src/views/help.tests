@@ -1,5 +1,5 @@
 import json
-import test_tabs { BrowserTab, css, open_tab, role, wait }
+import test_tabs { BrowserTab, css, open_blank_tab, open_tab, role, wait }
 import ../helpers {
   booth_with, expect_no_save, grown_booth, open_booth, purse, saved_booth, three_gems, turn,
   winning_booth,
@@ -175,4 +175,79 @@ test "whatever another tab is doing, starting over leaves it standing still" {
   other.store(:local, "booth", json.encode(cranked))
   wait(5s)
   expect saved_booth(tab) == cranked and not other.is_checked("Clockwork")
+}
+
+type Saved = nothing | new | played | winning | unreadable | blank
+
+fn text_of(saved: Saved) -> Text? {
+  match saved {
+    :nothing => none
+    :new => json.encode(Booth())
+    :played => json.encode(grown_booth([:ruby], :six, :candle, 3))
+    :winning => json.encode(winning_booth())
+    :unreadable => json.encode(Booth()).replace("green", "garnet")
+    :blank => ""
+  }
+}
+
+fn open_saved(saved: Saved, browser: Str) -> BrowserTab {
+  tab = open_blank_tab(browser: browser)
+  tab.store(:local, "booth", text_of(saved))
+  tab.visit("/")
+  tab.set_frame_rate(5)
+  tab
+}
+
+// What a tab shows, without the line for its address.
+fn sight_of(tab: BrowserTab) -> List<Text> { tab.screen().lines()[1..].map(line => Text(line)) }
+
+test "whatever was saved, and whatever is open, every tab then looks like a first visit" {
+  set_time_limit(2m)
+  (saved, steps) = each(
+    (Saved.nothing, "turn"),
+    (Saved.new, "turn"),
+    (Saved.played, "turn"),
+    (Saved.unreadable, "turn"),
+    (Saved.blank, "turn"),
+    (Saved.unreadable, "rest"),
+    (Saved.winning, "prize"),
+    (Saved.played, "album"),
+  )
+
+  first_visit = open_tab("/", browser: "another")
+  other = open_saved(saved, "tab")
+  tab = open_tab("/")
+  for each_tab in [first_visit, other, tab] { each_tab.click("Album") }
+  if steps is "turn" | "prize" { other.click("Turn") }
+  if steps == "album" { other.click(css(".gallery li:first-child button")) }
+  wait(if steps == "prize" { 2s } else { 200ms })
+  start_over(tab)
+  wait(3s)
+  expect sight_of(tab) == sight_of(first_visit) and sight_of(other) == sight_of(first_visit)
+  if saved is :unreadable | :blank { expect tab.stored(:local, "booth.unread") == text_of(saved) }
+  for each_tab in [first_visit, tab] { each_tab.reload() }
+  expect sight_of(tab) == sight_of(first_visit)
+
+  // The new booth can be played, and started over again.
+  turn(other)
+  expect saved_booth(tab).peep_count == 1
+  other.click("Turn")
+  start_over(tab)
+  wait(3s)
+  expect saved_booth(tab) == Booth()
+}
+
+test "a tab that was frozen, and never heard of it, doesn't pay into the new booth either" {
+  set_time_limit(2m)
+  saved = each(Saved.new, Saved.played)
+  (frozen, tab) = (open_saved(saved, "frozen"), open_saved(saved, "tab"))
+  frozen.click("Turn")
+  start_over(tab)
+  for key in tab.stored_keys(:local) {
+    frozen.store(:local, key, tab.stored(:local, key), is_heard: false)
+  }
+
+  wait(3s)
+  expect saved_booth(frozen) == Booth() and purse(frozen) == "0¢"
+  expect frozen.count(css(".coin, .controls.busy")) == 0
 }
