@@ -137,7 +137,8 @@ view Page() {
         >
           view label(tab) { {tab.label} }
         </tabs.Tabs>
-        <tabs.Panel id="counter">
+        // Starting over closes a page of the old booth's album that another tab has open.
+        <tabs.Panel id="counter" key={game.restart_count}>
           match @counter {
             :shop => <Shop/>
             :shards => <Ledger on.point={@marked = value}/>

@@ -7,9 +7,14 @@ import ./rules/booth { Booth, Ware }
 import ./rules/optics { Mirrors }
 import ./rules/tumble { Motion, Tumble }
 
-// A new booth that comes from outside means that another tab has started over.
+// A new booth that comes from outside means that the old one has gone, as when storage is cleared.
 live saved =
   storage.slot("booth", Booth(), on.outside_change: if @booth == Booth() { stand_still() })
+
+// How often the player has started over. Other tabs can't tell that from the booth, which may have
+// been new already, or been played again before they look.
+live restarts = storage.slot("restarts", 0, on.outside_change: stand_still())
+pub live restart_count = @restarts.value
 
 pub live booth: Booth = @saved.value
 pub live is_save_unreadable = @saved.is_unreadable
@@ -54,6 +59,7 @@ table milliseconds_for(motion: Motion) -> F64 {
 pub action play(motion: Motion) {
   skip if running
 
+  restarts_before = @restart_count
   started = Tumble { motion, seed: Random.below(1_000_000_000) }
   @tumble = started
   @progress = 0.0
@@ -71,7 +77,11 @@ pub action play(motion: Motion) {
 
   @tumble = none
   @hand = none
-  collect(started)
+
+  // This tab may not have heard yet that another has started over.
+  @restarts.read_again()
+  @saved.read_again()
+  if @restart_count == restarts_before { collect(started) }
 }
 
 // Winds the tube on by part of a turn. A hand that keeps going starts one turn after another.
@@ -117,13 +127,18 @@ pub fn wind(is_on: Bool) { @is_wound = is_on and @booth.has_clockwork }
 
 pub fn start_over() {
   stand_still()
+
+  // A new booth stands in for an unreadable save, so saving one would count as no change. Any real
+  // change replaces that save, and keeps its text.
+  if @is_save_unreadable { @saved.change(it => it.pin(1)) }
   @saved.set(Booth())
+  @restarts.change(it => it += 1)
 }
 
 // A turn that's under way is dropped, so that it doesn't pay into a new booth.
 fn stand_still() {
   play.stop()
-  (@tumble, @hand, @latest_here, @is_wound) = (none, none, none, false)
+  (@tumble, @hand, @latest_here, @prizewinner, @is_wound) = (none, none, none, none, false)
 }
 
 pub fn accept_prize() { @prizewinner = none }
