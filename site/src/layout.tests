@@ -1,10 +1,10 @@
-// A peep never moves a button of the shop or of Shards.
+// A peep never moves a button of the shop or of Shards, and no name or price is cut off.
 import json
 import random
-import test_tabs { BrowserTab, css, role, wait }
+import test_tabs { BoundingBox, BrowserTab, css, role, wait }
 import ./helpers {
-  busy_booth, middle_of, open_booth, press_at, saved_booth, three_gems, with_clockwork, with_jar,
-  winning_booth, with_purse, turn,
+  booth_with, busy_booth, middle_of, open_booth, press_at, saved_booth, three_gems, with_clockwork,
+  with_jar, winning_booth, with_purse, turn,
 }
 import ./rules/booth { Booth }
 import ./rules/glass { Glass }
@@ -178,4 +178,25 @@ test "nor does the peep that ends a warning, or one that takes the focus off the
       wait(2s)
     }
   })
+}
+
+fn is_inside(part: BoundingBox, whole: BoundingBox) -> Bool {
+  whole.x <= part.x <= part.x + part.width <= whole.x + whole.width
+    and whole.y <= part.y <= part.y + part.height <= whole.y + whole.height
+}
+
+test "a large purse shows whole on the smallest phone" {
+  (cents, shown) = each((123_536, "$1,235.36"), (9_999_999, "$99,999.99"))
+  tab = open_window(booth_with(cents), 320, 568)
+  window = BoundingBox { x: 0.0, y: 0.0, width: 320.0, height: 568.0 }
+  expect is_inside(tab.bounding_box(css(".purse strong", text: shown)), window)
+}
+
+test "so do Cobalt and the dearest slabs' prices" {
+  tab = open_window(Booth(), 320, 568)
+  tab.click("slab")
+  for text in ["Cobalt", "$15.00", "$36.00", "$75.00"] {
+    tile = tab.bounding_box(css(".glass .tile", showing: text))
+    expect is_inside(tab.bounding_box(css(".glass .tile > *", text: text)), tile)
+  }
 }
