@@ -1,13 +1,14 @@
 // A peep never moves a button of the shop or of Shards, and no name or price is cut off.
 import json
 import random
-import test_tabs { BoundingBox, BrowserTab, css, role, wait }
+import test_tabs { BoundingBox, BrowserTab, css, open_blank_tab, role, wait }
 import ./helpers {
   booth_with, busy_booth, middle_of, open_booth, press_at, saved_booth, three_gems, with_clockwork,
   with_jar, winning_booth, with_purse, turn,
 }
 import ./rules/booth { Booth }
-import ./rules/glass { Glass }
+import ./rules/glass { Cut, Glass }
+import ./rules/standing { Standing }
 import ./rules/tumble { Tumble }
 
 with test_tabs
@@ -198,5 +199,54 @@ test "so do Cobalt and the dearest slabs' prices" {
   for text in ["Cobalt", "$15.00", "$36.00", "$75.00"] {
     tile = tab.bounding_box(css(".glass .tile", showing: text))
     expect is_inside(tab.bounding_box(css(".glass .tile > *", text: text)), tile)
+  }
+}
+
+// A touch screen has larger text and buttons. These widths are the least for each arrangement.
+fn open_narrowest() -> BrowserTab {
+  tab = open_blank_tab()
+  if each(false, true) { tab.add_touch_screen() }
+  tab.visit("/")
+  tab.resize(each(320, 481, 705, 769, 1121), 800)
+  tab
+}
+
+test "everything on every tile lies inside it, for each cut and in any window" {
+  set_time_limit(2m)
+  tab = open_narrowest()
+  for cut in Cut.all {
+    tab.click(cut.name)
+    tiles = tab.bounding_boxes(css(".tile"))
+    for part in tab.bounding_boxes(css(".tile > :is(b, small, .price)")) {
+      expect tiles.any(tile => is_inside(part, tile))
+    }
+
+    expect not tab.overflows_horizontally(css("html, .shop, .tile, .tile > :is(b, small, .price)"))
+  }
+}
+
+test "the longest purse, every standing and the rosette fit the heading, and cover nothing" {
+  set_time_limit(2m)
+  tab = open_narrowest()
+  var booth = with_purse(three_gems([:green, :green, :green], filled: 10), 9_999_900)
+  paid = booth.show(Tumble { motion: :turn, seed: 1 }).paid()
+  for standing in Standing.all {
+    // The penny makes up the difference, so that the ticket still adds up.
+    raised = json.encode(booth)
+      .replace("\"total\":{paid}\}", "\"total\":{paid + standing.least_pay}\}")
+      .replace(
+        `"cents":1},{"reason":{"clear"`,
+        "\"cents\":{1 + standing.least_pay}\},\{\"reason\":\{\"clear\"",
+      )
+
+    tab.store(:local, "booth", raised)
+    expect tab.texts(css(".renown b")) == [standing.label]
+    heading = tab.bounding_box(css(".marquee"))
+    parts = tab.bounding_boxes(css(".marquee :is(h1, button, .purse > *, .renown > *)"))
+    for i, part in parts {
+      expect is_inside(part, heading) and not parts[..i].any(other => other.overlaps(part))
+    }
+
+    expect not tab.overflows_horizontally(css("html, .marquee, .purse, .renown"))
   }
 }
