@@ -65,7 +65,7 @@ p, h1, h2, h3, figure { margin: 0 }
   white-space: nowrap;
 }
 
-.purse { display: grid; justify-items: end; min-width: 5rem; line-height: 1.1 }
+.purse { display: grid; flex: none; justify-items: end; min-width: 5rem; line-height: 1.1 }
 .purse small { color: var(--faded) }
 .purse strong { color: var(--brass); font: 700 1.8rem/1.1 var(--font-heading); font-variant-numeric: lining-nums tabular-nums }
 
@@ -127,16 +127,18 @@ main > .alert { grid-area: stage; z-index: 1; justify-self: center; margin: 0 }
   }
 
   .marquee { column-gap: 1.2rem }
+  .marquee h1 { font-size: min(2.1rem, 4.2vw) }
 }
 
 @media (max-width: 44rem) {
   .booth > main { grid-template: "stage" "chamber" "takings" "counter" / minmax(0, 1fr) }
   .marquee, .booth > main { padding-inline: 0.7rem }
-  .marquee { display: grid; grid-template: "title tools" auto "renown purse" 3.6rem / 1fr auto; gap: 0.2rem 0.6rem; height: auto }
+  .marquee { display: grid; grid-template: "title title tools" auto "renown purse purse" 3.6rem / minmax(0, 1fr) auto auto; gap: 0.2rem 0.6rem; height: auto }
   .marquee h1 { grid-area: title; font-size: 1.8rem }
   .tools { grid-area: tools; justify-content: end }
   .renown { grid-area: renown }
   .purse { grid-area: purse }
+  .purse strong { font-size: min(1.8rem, 7vw) }
 
   /* The title scrolls away, and the purse stays in sight of the shop. */
   .marquee { position: sticky; top: -2.4rem; z-index: 5; margin-bottom: 0.3rem; padding-bottom: 0.4rem; background: var(--night) }

@@ -43,8 +43,9 @@ button.tile:enabled:hover { background: #43304f }
 .tile[aria-pressed="true"] small, .lit small { color: inherit }
 .outshone { border-color: transparent; background: transparent; color: var(--faded) }
 
+/* On a narrow tile the picture shrinks, to leave room for the name and the price. */
 .glass .tile {
-  grid-template: "icon name" "icon price" "facts facts" / 2.4rem 1fr;
+  grid-template: "icon name" "icon price" "facts facts" / min(2.4rem, 100% - 3.5rem) 1fr;
   justify-items: start;
   column-gap: 0.25rem;
   padding-inline: 0.35rem 0.1rem;
@@ -52,7 +53,7 @@ button.tile:enabled:hover { background: #43304f }
   text-align: start;
 }
 
-.glass .tile :global(svg) { grid-area: icon; width: 2.4rem; height: 2.4rem }
+.glass .tile :global(svg) { grid-area: icon; width: 100%; height: 2.4rem }
 .glass b { grid-area: name; align-self: end }
 .glass .price { grid-area: price; font-size: 0.9rem }
 .glass small { grid-area: facts; padding-inline-start: 0.15rem }
