@@ -6,11 +6,15 @@ import widgets/tabs
 import widgets/toasts
 import widgets/tooltips
 import ./chimes
+import ./clockwork
+import ./fanfare
 import ./game
 import ./keys { Shortcut }
 import ./money { money }
 import ./presses
 import ./rules/booth { Booth }
+import ./trade
+import ./tube
 import ./views/chamber { Chamber }
 import ./views/commissions { Commissions }
 import ./views/eyepiece { Eyepiece }
@@ -29,29 +33,36 @@ claim never uses Booth.new except [game.start_over, game.saved]
 // Only these write to the browser's storage. Looking at something, saving a print, closing a dialog
 // and saying no must never change the saved game, so none of those belongs here.
 claim never uses Storage.set except [
-  game.collect,
-  game.buy,
-  game.toggle_pin,
-  game.fit_mirrors,
-  game.set_aside,
-  game.put_back,
-  game.sell,
+  tube.collect,
+  trade.buy,
+  trade.toggle_pin,
+  trade.fit_mirrors,
+  trade.set_aside,
+  trade.put_back,
+  trade.sell,
   game.start_over,
   chimes.toggle,
 ]
 
 // Nor can another control borrow one of them.
-claim never uses game.buy except [shop.ForSale]
-claim never uses game.toggle_pin except [Chamber]
-claim never uses game.fit_mirrors except [shop.MirrorsTile]
-claim never uses game.set_aside except [ledger.Cell]
-claim never uses game.put_back except [ledger.Drawer]
-claim never uses game.sell except [ledger.Drawer]
-claim never uses game.collect except [game.play]
-claim never uses game.wind except [Eyepiece, run]
+claim never uses trade.buy except [shop.ForSale]
+claim never uses trade.toggle_pin except [Chamber]
+claim never uses trade.fit_mirrors except [shop.MirrorsTile]
+claim never uses trade.set_aside except [ledger.Cell]
+claim never uses trade.put_back except [ledger.Drawer]
+claim never uses trade.sell except [ledger.Drawer]
+claim never uses tube.collect except [tube.play]
+claim never uses clockwork.wind except [Eyepiece, run]
 
-// Stopping a turn counts as using it, which is why stand_still is here.
-claim never uses game.play except [Eyepiece, run, game.clockwork, game.stand_still]
+// Stopping a turn counts as using it, which is why tube.stop is here.
+claim never uses tube.play except [Eyepiece, run, clockwork.keep_turning, tube.stop]
+
+// These are public only so that one part of the game can call another.
+claim never uses clockwork.start except [trade.buy]
+claim never uses fanfare.greet except [tube.collect]
+claim never uses tube.stop except [game.stand_still]
+claim never uses clockwork.stop except [game.stand_still]
+claim never uses fanfare.clear except [game.stand_still]
 
 table Counter | label: Str {
   shop        | "Shop"
@@ -77,9 +88,9 @@ var listener = shortcuts.Listener()
 
 fn run(shortcut: Shortcut) {
   match shortcut {
-    :turn => game.play(:turn)
-    :nudge => game.play(:nudge)
-    :clockwork => game.wind(not game.is_wound)
+    :turn => tube.play(:turn)
+    :nudge => tube.play(:nudge)
+    :clockwork => clockwork.wind(not clockwork.is_wound)
     :sound => chimes.toggle()
     :help => @shows_help = true
   }
@@ -138,7 +149,7 @@ view Page() {
           view label(tab) { {tab.label} }
         </tabs.Tabs>
         // Starting over closes a page of the old booth's album that another tab has open.
-        <tabs.Panel id="counter" key={game.restart_count}>
+        <tabs.Panel id="counter" key={game.booth_number}>
           match @counter {
             :shop => <Shop/>
             :shards => <Ledger on.point={@marked = value}/>
@@ -148,8 +159,8 @@ view Page() {
         </tabs.Panel>
       </div>
     </main>
-    if game.prizewinner is some(winner) {
-      <PrizeGiving winner={winner} on.close={game.accept_prize()}/>
+    if fanfare.prizewinner is some(winner) {
+      <PrizeGiving winner={winner} on.close={fanfare.accept_prize()}/>
     }
     if @shows_help { <Help on.close={@shows_help = false}/> }
     <dialog.ConfirmDialog/>

@@ -5,6 +5,7 @@ import ./keys
 import ./rules/credit { credit_shards }
 import ./rules/pattern { pattern_of }
 import ./rules/receipt { charge, door_price }
+import ./rules/tumble { Tumble }
 
 with test_tabs
 

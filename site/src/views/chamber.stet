@@ -3,6 +3,8 @@ import browser
 import ../game
 import ../paint/chamber { from_picture, paint_chamber, to_picture }
 import ../rules/point { Point }
+import ../trade
+import ../tube
 import ../wording { full_name }
 import ./picture { sharpen }
 
@@ -15,9 +17,9 @@ pub view Chamber(marked: Int?, on.point: Int?) {
   live pinned = game.booth.pinned_ids()
 
   task repaint {
-    restart on game.scene, @pinned, marked, @canvas
+    restart on tube.scene, @pinned, marked, @canvas
 
-    if @canvas is some(canvas) { paint_chamber(canvas, game.scene, @pinned, marked) }
+    if @canvas is some(canvas) { paint_chamber(canvas, tube.scene, @pinned, marked) }
   }
 
   <section class="panel chamber">
@@ -30,7 +32,7 @@ pub view Chamber(marked: Int?, on.point: Int?) {
         role="presentation"
         on.click={
           tapped = from_picture(Point { x: event.x / event.width, y: event.y / event.height })
-          if game.scene.shard_at(tapped) is some(id) { game.toggle_pin(id) }
+          if tube.scene.shard_at(tapped) is some(id) { trade.toggle_pin(id) }
         }
       >
         <canvas
@@ -51,7 +53,7 @@ pub view Chamber(marked: Int?, on.point: Int?) {
           style.top="{place.y * 100.0}%"
           aria-label="Pin {full_name(piece.id, piece.glass)}"
           aria-pressed={@pinned.has(piece.id)}
-          on.click={game.toggle_pin(piece.id)}
+          on.click={trade.toggle_pin(piece.id)}
           on.focus={on.point(piece.id)}
           on.blur={on.point(none)}
         ></button>

@@ -1,8 +1,11 @@
 // The middle of the page: the view, and the buttons that change it.
 import icons { Icon }
 import extra/gestures
+import ../clockwork
+import ../fanfare
 import ../game
 import ../money { money }
+import ../tube
 import ./lately { SeenLately }
 import ./picture { Picture }
 import ./swatches { Swatch }
@@ -12,9 +15,9 @@ pub view Eyepiece() {
 
   <section class="stage" aria-label="The kaleidoscope">
     <Barrel/>
-    <div class="controls" class.busy={game.is_turning}>
-      <button class="turn" on.click={game.play(:turn)}><Icon name={icons.rotate_cw}/>"Turn"</button>
-      <button data-tip="Shift the shards a little" data-tip-keys="N" on.click={game.play(:nudge)}>
+    <div class="controls" class.busy={tube.is_turning}>
+      <button class="turn" on.click={tube.play(:turn)}><Icon name={icons.rotate_cw}/>"Turn"</button>
+      <button data-tip="Shift the shards a little" data-tip-keys="N" on.click={tube.play(:nudge)}>
         "Nudge"
       </button>
       if game.booth.has_clockwork {
@@ -22,8 +25,8 @@ pub view Eyepiece() {
           <input
             type="checkbox"
             role="switch"
-            checked={game.is_wound}
-            on.change={game.wind(checked)}
+            checked={clockwork.is_wound}
+            on.change={clockwork.wind(checked)}
           />
           "Clockwork"
         </label>
@@ -35,7 +38,7 @@ pub view Eyepiece() {
     </p>
     <SeenLately memory={game.booth.memory}/>
     <p class="sr-only" role="status">
-      if game.latest_here is some(peep) { "{peep.viewer.label} paid {money(peep.paid())}." }
+      if fanfare.latest_here is some(peep) { "{peep.viewer.label} paid {money(peep.paid())}." }
     </p>
   </section>
 }
@@ -55,23 +58,23 @@ view Barrel() {
     on.pointermove={
       motion = @pointers.move(event) else return
       if is_sideways(motion) { @is_gripped = true }
-      if @is_gripped { game.drag(motion.dx.hypot(motion.dy) / event.width) }
+      if @is_gripped { tube.drag(motion.dx.hypot(motion.dy) / event.width) }
     }
     on.pointerup={
-      game.let_go()
-      if @pointers.lift(event) { game.play(:turn) }
+      tube.let_go()
+      if @pointers.lift(event) { tube.play(:turn) }
     }
     on.pointercancel={
-      game.let_go()
+      tube.let_go()
       @pointers.cancel(event)
     }
   >
-    <div class="knurl" style.rotate="{game.sweep.to_degrees()}deg"></div>
+    <div class="knurl" style.rotate="{tube.sweep.to_degrees()}deg"></div>
     <div class="lens">
-      <Picture scene={game.scene} size={640} label="The view through the eyepiece"/>
+      <Picture scene={tube.scene} size={640} label="The view through the eyepiece"/>
     </div>
     // The payment comes off the barrel if the view is changed in the shop or the ledger.
-    if game.latest_here is some(peep) and peep.scene == game.booth.scene() {
+    if fanfare.latest_here is some(peep) and peep.scene == game.booth.scene() {
       <p class="coin" key={peep.number} aria-hidden="true">
         <b>"+{money(peep.paid())}"</b>
         if game.booth.album.page_of(peep.number) == 1 { <small>"Best yet"</small> }

@@ -7,6 +7,7 @@ import ../money { money, signed_tenths }
 import ../rules/booth { Shard }
 import ../rules/credit { recent_peeps }
 import ../rules/glass { Glass }
+import ../trade
 import ../wording { full_name }
 import ./swatches { ShardIcon }
 
@@ -108,7 +109,7 @@ view Cell(entry: Entry, field: Text) {
       data-tip-side="left"
       aria-label="Set aside {full_name(entry.id, entry.glass)}"
       disabled={not game.booth.can_set_aside(entry.id)}
-      on.click={game.set_aside(entry.id)}
+      on.click={trade.set_aside(entry.id)}
     >
       <Icon name={icons.archive}/>
     </button>
@@ -151,11 +152,11 @@ view Drawer(shards: List<Shard>) {
           <button
             class="small"
             aria-label="Put back {full_name(id, glass)}"
-            on.click={game.put_back(id)}
+            on.click={trade.put_back(id)}
           >
             "Put back"
           </button>
-          <button class="small" aria-label="Sell {full_name(id, glass)}" on.click={game.sell(id)}>
+          <button class="small" aria-label="Sell {full_name(id, glass)}" on.click={trade.sell(id)}>
             "Sell for {money(glass.resale_price())}"
           </button>
         </li>

@@ -5,6 +5,7 @@ import ../money { money }
 import ../rules/booth { Pin, Ware, most_shards }
 import ../rules/glass { Color, Cut, Glass }
 import ../rules/optics { Lamp, Mirrors }
+import ../trade
 import ./swatches { MirrorsIcon, ShardIcon }
 
 var cut = Cut.petal
@@ -97,7 +98,7 @@ view MirrorsTile(mirrors: Mirrors) {
       class="plain tile"
       aria-label="Fit {name}"
       aria-pressed={is_fitted}
-      on.click={game.fit_mirrors(mirrors)}
+      on.click={trade.fit_mirrors(mirrors)}
     >
       <MirrorsFace mirrors={mirrors}/>
       <span class="price">
@@ -151,7 +152,7 @@ view ForSale(ware: Ware, name: Str, children: view()) {
     class="plain tile for-sale"
     aria-label="Buy {name} for {money(price)}"
     disabled={not game.booth.can_buy(ware)}
-    on.click={game.buy(ware)}
+    on.click={trade.buy(ware)}
   >
     children()
     <span class="price">{money(price)}</span>
