@@ -37,13 +37,15 @@ pub fn is_still_open(number: Int) -> Bool {
 
 pub fn start_over() {
   stand_still()
-
-  // A new booth stands in for an unreadable save, so saving one would count as no change. Any real
-  // change replaces that save, and keeps its text.
-  if @is_save_unreadable { @saved.change(it => it.pin(1)) }
+  if @is_save_unreadable { shelve_unreadable_save() }
   @saved.set(Booth())
   @restarts.change(it => it += 1)
 }
+
+// The slot moves an unreadable save to "booth.unread" only when it has a change to save. A new booth
+// already stands in for that save, so it would count as no change, and the warning would stay.
+// Writing to Storage here instead would skip the slot's refusal to erase a newer page's save.
+fn shelve_unreadable_save() { @saved.set(Booth.stopgap()) }
 
 // Nothing that the old booth set going may carry on into the new one.
 fn stand_still() {

@@ -130,6 +130,9 @@ pub fn Booth.new() -> Booth {
   Booth { shards, next_id: 4 }
 }
 
+// It looks just like a new booth, but is saved differently.
+pub fn Booth.stopgap() -> Booth { Booth { ..Booth(), next_id: 5 } }
+
 fn bottle_glass(id: Int, color: Color, cut: Cut, at: Point, angle: F64) -> Shard {
   Shard { piece: Piece { id, glass: Glass { color, cut }, at, angle } }
 }
