@@ -1,11 +1,10 @@
 import json
 import test_tabs { BrowserTab, css, role, wait }
-import ./helpers {
-  booth_of, booth_with, grown_booth, open_booth, purse, saved_booth, three_gems, turn,
-}
-import ./rules/booth { Booth }
+import ./booths { grown_booth, three_gems }
+import ./helpers { open_booth, purse, saved_booth, turn }
+import ./rules/booth { Booth, booth_of, booth_with }
 import ./rules/glass { Glass }
-import ./rules/samples { gem }
+import ./rules/samples { forge, gem }
 import ./rules/tumble { Tumble }
 
 with test_tabs
@@ -182,7 +181,7 @@ fn expect_dialog_at_its_top(tab: BrowserTab) {
 test "a saved game whose receipt doesn't add up isn't believed" {
   tab = open_booth(grown_booth([:ruby], :six, :candle, 3))
   expect purse(tab) != "0¢"
-  forged = (tab.stored(:local, "booth") else "").replace(`"total":`, `"total":9`)
+  forged = forge(tab.stored(:local, "booth") else "", `"total":`, `"total":9`)
   tab.store(:local, "booth", forged)
   tab.reload()
   expect purse(tab) == "0¢" and tab.is_visible("Step right up!")
@@ -211,11 +210,11 @@ test "a save is either played or reported, whatever is wrong with it and wheneve
     "[]",
     saved + "}",
     saved + " ",
-    saved.replace("ruby", "garnet"),
-    saved.replace(`"total":`, `"total":9`),
-    saved.replace(`"id":2`, `"id":1`),
-    saved.replace(`"purse":`, `"purse":-`),
-    saved.replace(`"purse":`, `"awning":1,"purse":`),
+    forge(saved, "ruby", "garnet"),
+    forge(saved, `"total":`, `"total":9`),
+    forge(saved, `"id":2`, `"id":1`),
+    forge(saved, `"purse":`, `"purse":-`),
+    forge(saved, `"purse":`, `"awning":1,"purse":`),
   ] {
     is_readable = json.try_decode<Booth>(text) is not none
     tab.store(:local, "booth", text)
@@ -276,7 +275,7 @@ test "an older saved game keeps everything, and has one unused pin and no commis
 
   var saved_again = json.encode(saved_booth(tab))
   for added in [`"is_pinned":false,`, `"has_jar":false,`, `"pins":1,`, `"orders":{"filled":[]},`] {
-    saved_again = saved_again.replace(added, "")
+    saved_again = forge(saved_again, added, "")
   }
 
   expect saved_again == older_save.join("")
@@ -326,7 +325,7 @@ test "a game that was saved before the tip jar keeps everything, and has no jar"
   expect tab.texts(css(".total, .slip li")) == ["Farmer 30¢", "Paid 8¢"]
   tab.click("Album")
   expect tab.texts(css(".gallery li b")) == ["8¢"]
-  expect json.encode(saved_booth(tab)).replace(`"has_jar":false,`, "") == save_before_jar.join("")
+  expect forge(json.encode(saved_booth(tab)), `"has_jar":false,`, "") == save_before_jar.join("")
 }
 
 fn warns_of_lost_game(tab: BrowserTab) -> Bool {

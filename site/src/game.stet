@@ -42,9 +42,9 @@ pub fn start_over() {
   @restarts.change(it => it += 1)
 }
 
-// The slot moves an unreadable save to "booth.unread" only when it has a change to save. A new booth
-// already stands in for that save, so it would count as no change, and the warning would stay.
-// Writing to Storage here instead would skip the slot's refusal to erase a newer page's save.
+// The slot moves an unreadable save to "booth.unread" only when it has a change to save. A new
+// booth already stands in for that save, so it would count as no change, and the warning would
+// stay. Writing to Storage here instead would skip the slot's refusal to erase a newer page's save.
 fn shelve_unreadable_save() { @saved.set(Booth.stopgap()) }
 
 // Nothing that the old booth set going may carry on into the new one.

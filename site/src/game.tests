@@ -1,7 +1,8 @@
 // What each control and key does to the saved game.
-import test_tabs { BrowserTab, css, role, wait }
-import ./helpers { booth_with, expect_no_save, open_booth, saved_booth }
+import test_tabs { css, role, wait }
+import ./helpers { expect_no_save, open_booth, saved_booth }
 import ./keys
+import ./rules/booth { booth_with }
 import ./rules/credit { credit_shards }
 import ./rules/pattern { pattern_of }
 import ./rules/receipt { charge, door_price }

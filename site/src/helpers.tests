@@ -1,31 +1,9 @@
-// Booths for the page tests to start from, and the steps that they share.
+// The steps and questions that the page tests share.
 import json
 import sim { always }
 import test_tabs { BrowserTab, css, open_blank_tab, wait }
-import ./rules/booth { Booth, Shard }
-import ./rules/glass { Color, Cut, Glass, Piece }
-import ./rules/optics { Lamp, Mirrors }
+import ./rules/booth { Booth }
 import ./rules/point { Point }
-import ./rules/samples { book_with, gem }
-import ./rules/tumble { Tumble }
-
-pub fn booth_with(purse: Int) -> Booth { with_purse(Booth(), purse) }
-
-// Only the rules can change a purse, so this edits a saved game as a cheat would.
-pub fn with_purse(booth: Booth, purse: Int) -> Booth {
-  json.decode<Booth>(json.encode(booth).replace("\"purse\":{booth.purse}", "\"purse\":{purse}"))
-}
-
-// A booth that has bought a shard of each of these colors, and shown some peeps.
-pub fn grown_booth(colors: [Color], mirrors: Mirrors, lamp: Lamp, peeps: Int) -> Booth {
-  bought = List.filled_by(colors.size, i => Glass { color: colors[i], cut: Cut.all[i % 4] })
-  var booth = booth_with(bought.sum(glass => glass.price()) + mirrors.price + lamp.price)
-  for glass in bought { booth.buy(:glass(glass)) }
-  booth.buy(:mirrors(mirrors))
-  booth.buy(:lamp(lamp))
-  for seed in 0..peeps { _ = booth.show(Tumble { motion: :turn, seed }) }
-  booth
-}
 
 pub fn open_booth(booth: Booth) -> BrowserTab {
   tab = open_blank_tab()
@@ -58,89 +36,6 @@ pub fn turn(tab: BrowserTab) {
 }
 
 pub fn purse(tab: BrowserTab) -> Text { tab.texts(css(".purse strong")).join("") }
-
-// A booth whose shards lie exactly here, and which owns all the mirrors.
-pub fn booth_of(pieces: [Piece], mirrors: Mirrors = :six, lamp: Lamp = :candle) -> Booth {
-  json.decode<Booth>(
-    json.fill(
-      `{"shards": ?, "mirrors": ?, "owned_mirrors": ?, "lamp": ?, "next_id": 100}`,
-      pieces.map(piece => Shard { piece }),
-      mirrors,
-      Mirrors.all,
-      lamp,
-    )
-  )
-}
-
-// A booth with just three gems, all pinned on the wedge's center line, and its first few
-// commissions filled.
-pub fn three_gems(
-  colors: [Color],
-  mirrors: Mirrors = :six,
-  lamp: Lamp = :candle,
-  spacing: F64 = 250.0,
-  filled: Size = 0,
-) -> Booth {
-  shards = List.filled_by(3, i => Shard {
-    piece: gem(i + 1, colors[i], 0.0, 600.0 + F64(i - 1) * spacing),
-    is_pinned: true,
-  })
-
-  json.decode<Booth>(
-    json.fill(
-      `{"shards":?, "mirrors":?, "owned_mirrors":?, "lamp":?, "orders":?, "pins":3, "next_id":4}`,
-      shards,
-      mirrors,
-      Mirrors.all,
-      lamp,
-      book_with(filled),
-    )
-  )
-}
-
-pub fn with_jar(booth: Booth) -> Booth {
-  json.decode<Booth>(json.encode(booth).replace(`"has_jar":false`, `"has_jar":true`))
-}
-
-pub fn with_clockwork(booth: Booth) -> Booth {
-  json.decode<Booth>(json.encode(booth).replace(`"has_clockwork":false`, `"has_clockwork":true`))
-}
-
-// It has $60, a petal of each color in the chamber, and shards 10 to 12 in the drawer.
-pub fn busy_booth() -> Booth {
-  glass = Color.all.map(color => Glass { color, cut: :petal }) + [
-    Glass { color: :violet, cut: :petal },
-    Glass { color: :opal, cut: :slab },
-    Glass { color: :ruby, cut: :gem },
-  ]
-
-  pieces = List.filled_by(glass.size, i => Piece { id: i + 1, glass: glass[i] })
-  var booth = booth_of(pieces, mirrors: :twelve, lamp: :gas)
-  for id in 10..=12 { booth.set_aside(id) }
-  with_purse(with_clockwork(with_jar(booth)), 6000)
-}
-
-// Its next peep pays $23.86, and wins Best in Fair.
-pub fn winning_booth() -> Booth {
-  json.decode<Booth>(
-    json.fill(
-      `{"shards":?, "mirrors":?, "owned_mirrors":?, "lamp":?, "next_viewer":?, "pins":3, "next_id":4}`,
-      [
-        pinned_slab(1, :ruby, Point { x: -5.0, y: 635.0 }, 2.0),
-        pinned_slab(2, :opal, Point { x: -94.0, y: 882.0 }, 2.0),
-        pinned_slab(3, :violet, Point { x: -71.0, y: 348.0 }, 3.0),
-      ],
-      Mirrors.twenty_four,
-      Mirrors.all,
-      Lamp.arc,
-      "mayor",
-    )
-  )
-}
-
-fn pinned_slab(id: Int, color: Color, at: Point, angle: F64) -> Shard {
-  Shard { piece: Piece { id, glass: Glass { color, cut: :slab }, at, angle }, is_pinned: true }
-}
 
 // The middle of an element, measured from the window's corner.
 pub fn middle_of(tab: BrowserTab, target: Str) -> Point {

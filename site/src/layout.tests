@@ -2,12 +2,11 @@
 import json
 import random
 import test_tabs { BoundingBox, BrowserTab, css, open_blank_tab, role, wait }
-import ./helpers {
-  booth_with, busy_booth, middle_of, open_booth, press_at, saved_booth, three_gems, with_clockwork,
-  with_jar, winning_booth, with_purse, turn,
-}
-import ./rules/booth { Booth }
+import ./booths { busy_booth, three_gems, winning_booth }
+import ./helpers { middle_of, open_booth, press_at, saved_booth, turn }
+import ./rules/booth { Booth, booth_with, with_clockwork, with_jar, with_purse }
 import ./rules/glass { Cut, Glass }
+import ./rules/samples { forge }
 import ./rules/standing { Standing }
 import ./rules/tumble { Tumble }
 
@@ -171,7 +170,7 @@ test "nor does the peep that ends a warning, or one that takes the focus off the
   saves = run_of(three_gems([:green, :rose, :ruby], lamp: :arc, spacing: 100.0), 1)
   tab.store(:local, "booth", saves[1])
   tab.click("Overlaps 3 blends")
-  tab.store(:local, "booth", saves[1].replace(`"is_pinned":true`, `"is_pinned":false`))
+  tab.store(:local, "booth", forge(saves[1], `"is_pinned":true`, `"is_pinned":false`))
   scroll_to(tab, css(".counter"), 0.0)
   expect_no_move(tab, () => {
     while tab.count(css(".overlaps")) > 0 {
@@ -232,12 +231,13 @@ test "the longest purse, every standing and the rosette fit the heading, and cov
   paid = booth.show(Tumble { motion: :turn, seed: 1 }).paid()
   for standing in Standing.all {
     // The penny makes up the difference, so that the ticket still adds up.
-    raised = json.encode(booth)
-      .replace("\"total\":{paid}\}", "\"total\":{paid + standing.least_pay}\}")
-      .replace(
-        `"cents":1},{"reason":{"clear"`,
-        "\"cents\":{1 + standing.least_pay}\},\{\"reason\":\{\"clear\"",
-      )
+    totaled =
+      forge(json.encode(booth), "\"total\":{paid}\}", "\"total\":{paid + standing.least_pay}\}")
+    raised = forge(
+      totaled,
+      `"cents":1},{"reason":{"clear"`,
+      "\"cents\":{1 + standing.least_pay}\},\{\"reason\":\{\"clear\"",
+    )
 
     tab.store(:local, "booth", raised)
     expect tab.texts(css(".renown b")) == [standing.label]

@@ -1,10 +1,8 @@
 // A double click or tap that closes a dialog does just what a single one does.
 import test_tabs { BrowserTab, css, wait }
-import ./helpers {
-  Hand, expect_no_save, grown_booth, middle_of, open_booth, press_at, purse, saved_booth, turn,
-  winning_booth, with_purse, three_gems,
-}
-import ./rules/booth { Booth }
+import ./booths { grown_booth, three_gems, winning_booth }
+import ./helpers { Hand, expect_no_save, middle_of, open_booth, press_at, purse, saved_booth, turn }
+import ./rules/booth { Booth, with_purse }
 import ./rules/point { Point }
 import ./rules/tumble { Tumble }
 

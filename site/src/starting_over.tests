@@ -1,11 +1,10 @@
 // After a yes, every tab shows a new booth that stands still.
 import json
 import test_tabs { BrowserTab, css, open_blank_tab, open_tab, role, wait }
-import ./helpers {
-  booth_with, expect_no_save, grown_booth, open_booth, purse, saved_booth, three_gems, turn,
-  winning_booth, with_clockwork, with_purse,
-}
-import ./rules/booth { Booth }
+import ./booths { grown_booth, three_gems, winning_booth }
+import ./helpers { expect_no_save, open_booth, purse, saved_booth, turn }
+import ./rules/booth { Booth, booth_with, with_clockwork, with_purse }
+import ./rules/samples { forge }
 
 with test_tabs
 
@@ -149,7 +148,7 @@ fn text_of(saved: Saved) -> Text? {
     :new => json.encode(Booth())
     :played => json.encode(grown_booth([:ruby], :six, :candle, 3))
     :winning => json.encode(winning_booth())
-    :unreadable => json.encode(Booth()).replace("green", "garnet")
+    :unreadable => forge(json.encode(Booth()), "green", "garnet")
     :blank => ""
   }
 }

@@ -1,7 +1,34 @@
 import ./model
 import ./pattern { Pattern }
 import ./receipt { Reason }
+import ./samples { book_with, forge }
 import ./tumble { Motion }
+
+// Only this file may set a booth's fields, so the other tests get their made-up booths from here.
+pub fn booth_with(purse: Size) -> Booth { with_purse(Booth(), purse) }
+pub fn with_purse(booth: Booth, purse: Size) -> Booth { Booth { ..booth, purse } }
+pub fn with_jar(booth: Booth) -> Booth { Booth { ..booth, has_jar: true } }
+pub fn with_clockwork(booth: Booth) -> Booth { Booth { ..booth, has_clockwork: true } }
+pub fn with_viewer(booth: Booth, next_viewer: Viewer) -> Booth { Booth { ..booth, next_viewer } }
+
+pub fn with_filled(booth: Booth, count: Size) -> Booth {
+  Booth { ..booth, orders: book_with(count) }
+}
+
+// A booth whose shards lie exactly here, and which owns all the mirrors.
+pub fn booth_of(pieces: [Piece], mirrors: Mirrors = :six, lamp: Lamp = :candle) -> Booth {
+  shards = pieces.map(piece => Shard { piece })
+  Booth { shards, mirrors, owned_mirrors: Mirrors.all, lamp, next_id: 100 }
+}
+
+// The same with three pins, which hold its shards there.
+pub fn pinned_booth(pieces: [Piece], mirrors: Mirrors = :six, lamp: Lamp = :candle) -> Booth {
+  require pieces.size <= 3
+
+  var booth = Booth { ..booth_of(pieces, mirrors: mirrors, lamp: lamp), pins: 3 }
+  for piece in pieces { booth.pin(piece.id) }
+  booth
+}
 
 fn turn(seed: Int) -> Tumble { Tumble { motion: :turn, seed } }
 
@@ -47,8 +74,6 @@ test "what a shard has earned doesn't depend on where it comes in the list" {
 }
 
 const ruby_gem = Glass { color: :ruby, cut: :gem }
-
-fn booth_with(purse: Size) -> Booth { Booth { ..Booth(), purse } }
 
 fn ids_in_chamber(booth: Booth) -> List<Int> { booth.scene().pieces.map(piece => piece.id) }
 
@@ -133,8 +158,8 @@ test "a shard that has been sold can't be put back or set aside" {
 test "a saved game is refused if a number could come to name two shards" {
   saved = json.encode(Booth())
   expect json.try_decode<Booth>(saved) == Booth()
-  expect json.try_decode<Booth>(saved.replace(`"id":3`, `"id":2`)) is none
-  expect json.try_decode<Booth>(saved.replace(`"next_id":4`, `"next_id":3`)) is none
+  expect json.try_decode<Booth>(forge(saved, `"id":3`, `"id":2`)) is none
+  expect json.try_decode<Booth>(forge(saved, `"next_id":4`, `"next_id":3`)) is none
 }
 
 test "a pinned shard stays still through a turn and a nudge, and the others move" {
@@ -209,13 +234,13 @@ test "a new booth's jar pays for itself within twenty peeps" {
 }
 
 test "a saved game is refused if it uses a pin that it doesn't own, or has one in the drawer" {
-  all_pinned = json.encode(Booth()).replace(`"is_pinned":false`, `"is_pinned":true`)
-  expect json.try_decode<Booth>(all_pinned.replace(`"pins":1`, `"pins":3`)) is not none
-  expect json.try_decode<Booth>(all_pinned.replace(`"pins":1`, `"pins":2`)) is none
+  all_pinned = forge(json.encode(Booth()), `"is_pinned":false`, `"is_pinned":true`)
+  expect json.try_decode<Booth>(forge(all_pinned, `"pins":1`, `"pins":3`)) is not none
+  expect json.try_decode<Booth>(forge(all_pinned, `"pins":1`, `"pins":2`)) is none
 
   var booth = Booth()
   booth.set_aside(1)
-  forged = json.encode(booth).replace(`false,"is_pinned":false`, `false,"is_pinned":true`)
+  forged = forge(json.encode(booth), `false,"is_pinned":false`, `false,"is_pinned":true`)
   expect json.try_decode<Booth>(forged) is none
 }
 

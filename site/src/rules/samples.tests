@@ -1,4 +1,4 @@
-// Shards and scenes for the other tests to use.
+// Shards, scenes and saves for the other tests to use.
 import ./album { Peep }
 import ./commission { Commission, OrderBook }
 import ./glass { Color, Cut, Glass, Piece }
@@ -43,4 +43,10 @@ pub fn book_with(filled: Size) -> OrderBook {
   var book = OrderBook()
   for wanted in Commission.all[..filled] { _ = book.fill(peep_of(asked_for(wanted))) }
   book
+}
+
+// Edits a save's text as a cheat or a fault would. An edit that finds nothing fails the test.
+pub fn forge(text: Str, from: Str, to: Str) -> Text {
+  if not text.contains(from) { panic("the save has nothing for this edit to change") }
+  text.replace(from, to)
 }

@@ -1,6 +1,6 @@
 import test_tabs { BrowserTab, TestColor, css, open_tab, role, wait }
-import ../helpers { booth_of, booth_with, expect_no_save, open_booth, purse, saved_booth, turn }
-import ../rules/booth { Booth }
+import ../helpers { expect_no_save, open_booth, purse, saved_booth, turn }
+import ../rules/booth { Booth, booth_of, booth_with }
 import ../rules/optics { Mirrors }
 import ../rules/point { Point }
 import ../rules/samples { gem }

@@ -1,5 +1,7 @@
 import test_tabs { BrowserTab, css, role, wait }
-import ../helpers { booth_with, expect_no_save, open_booth, purse, three_gems, turn }
+import ../booths { three_gems }
+import ../helpers { expect_no_save, open_booth, purse, turn }
+import ../rules/booth { booth_with }
 import ../rules/glass { Glass }
 import ../rules/tumble { Tumble }
 

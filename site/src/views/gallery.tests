@@ -1,6 +1,7 @@
 import test_tabs { BrowserTab, css, role, wait }
-import ../helpers { booth_of, expect_no_save, grown_booth, open_booth, turn }
-import ../rules/booth { Booth }
+import ../booths { grown_booth }
+import ../helpers { expect_no_save, open_booth, turn }
+import ../rules/booth { Booth, booth_of }
 import ../rules/samples { gem }
 import ../rules/tumble { Tumble }
 

@@ -1,6 +1,6 @@
 import test_tabs { css, role, wait }
-import ../helpers { booth_with, open_booth, saved_booth }
-import ../rules/booth { Booth }
+import ../helpers { open_booth, saved_booth }
+import ../rules/booth { Booth, booth_with }
 
 with test_tabs
 

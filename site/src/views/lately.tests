@@ -1,5 +1,7 @@
-import test_tabs { css, wait }
-import ../helpers { booth_of, booth_with, grown_booth, open_booth, saved_booth, turn }
+import test_tabs { css }
+import ../booths { grown_booth }
+import ../helpers { open_booth, saved_booth, turn }
+import ../rules/booth { booth_of, booth_with }
 import ../rules/samples { gem }
 import ../rules/tumble { Tumble }
 

@@ -1,7 +1,8 @@
 import json
 import test_tabs { BrowserTab, TestColor, css, role, wait }
-import ../helpers { booth_of, booth_with, grown_booth, open_booth, purse, saved_booth, turn }
-import ../rules/booth { Booth }
+import ../booths { grown_booth }
+import ../helpers { open_booth, purse, saved_booth, turn }
+import ../rules/booth { Booth, booth_of, booth_with }
 import ../rules/glass { Color }
 import ../rules/samples { gem }
 import ../rules/tumble { Tumble }

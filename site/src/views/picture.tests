@@ -1,6 +1,7 @@
 import math { pi }
 import test_tabs { BrowserTab, TestColor, css, role }
-import ../helpers { booth_of, open_booth }
+import ../helpers { open_booth }
+import ../rules/booth { booth_of }
 import ../rules/glass { Piece }
 import ../rules/optics { Mirrors }
 import ../rules/point { Point }

@@ -1,9 +1,8 @@
 import test_tabs { BrowserTab, css, wait }
-import ../helpers {
-  Hand, booth_of, expect_no_save, middle_of, open_booth, press_at, saved_booth, winning_booth,
-}
+import ../booths { winning_booth }
+import ../helpers { Hand, expect_no_save, middle_of, open_booth, press_at, saved_booth }
 import ../keys
-import ../rules/booth { Booth }
+import ../rules/booth { Booth, booth_of }
 import ../rules/glass { Color, Glass, Piece }
 import ../rules/point { Point }
 import ../rules/samples { gem }

@@ -1,6 +1,7 @@
 import json
 import test_tabs { css, open_tab, wait }
-import ../helpers { booth_with, open_booth, purse, saved_booth }
+import ../helpers { open_booth, purse, saved_booth }
+import ../rules/booth { booth_with }
 
 with test_tabs
 

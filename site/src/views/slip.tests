@@ -1,6 +1,8 @@
 import json
 import test_tabs { BrowserTab, css, open_tab, wait }
-import ../helpers { open_booth, purse, saved_booth, three_gems, turn, with_clockwork }
+import ../booths { three_gems }
+import ../helpers { open_booth, purse, saved_booth, turn }
+import ../rules/booth { with_clockwork }
 
 with test_tabs
 

@@ -1,11 +1,10 @@
 import json
 import test_tabs { BrowserTab, css, open_tab, role, wait }
-import ../helpers {
-  booth_of, expect_no_save, grown_booth, open_booth, purse, saved_booth, three_gems, turn, with_jar,
-}
-import ../rules/booth { Booth }
+import ../booths { grown_booth, three_gems }
+import ../helpers { expect_no_save, open_booth, purse, saved_booth, turn }
+import ../rules/booth { Booth, booth_of, with_jar, with_viewer }
 import ../rules/glass { Color }
-import ../rules/samples { gem }
+import ../rules/samples { forge, gem }
 import ../rules/tumble { Tumble }
 import ../rules/viewer { Viewer }
 
@@ -174,13 +173,11 @@ test "the change counts in the purse and the album, but not in the fee or the le
 }
 
 test "a repeat is rounded up too, whether or not its viewer tips" {
-  (viewer, change) = each(("sailor", "2¢"), ("mayor", "4¢"))
+  (viewer, change) = each((Viewer.sailor, "2¢"), (Viewer.mayor, "4¢"))
   tab = open_booth(with_jar(three_gems(bottle_colors, mirrors: :eight)))
   turn(tab)
   expect foot(tab) == ["Keep the change 1¢", "Paid 20¢"]
-  booth = saved_booth(tab)
-  next = "\"next_viewer\":\"{booth.next_viewer.name}\""
-  tab.store(:local, "booth", json.encode(booth).replace(next, "\"next_viewer\":\"{viewer}\""))
+  tab.store(:local, "booth", json.encode(with_viewer(saved_booth(tab), viewer)))
   turn(tab)
   expect foot(tab) == ["Keep the change {change}", "Paid 10¢"]
 }
@@ -261,11 +258,11 @@ test "so it does for every viewer, with a remark of two lines and the rosette" {
   set_time_limit(2m)
   var booth = ten_line_booth(filled: 10)
   _ = booth.show(Tumble { motion: :turn, seed: 1 })
-  muddy = json.encode(booth).replace(`{"favorite":"green"}`, `{"mud":40}`)
+  muddy = forge(json.encode(booth), `{"favorite":"green"}`, `{"mud":40}`)
   tab = open_booth(booth)
   tab.resize(1280, 800)
   for viewer in Viewer.all {
-    tab.store(:local, "booth", muddy.replace(`"viewer":"farmer"`, "\"viewer\":\"{viewer.name}\""))
+    tab.store(:local, "booth", forge(muddy, `"viewer":"farmer"`, "\"viewer\":\"{viewer.name}\""))
     expect tab.texts(css(".ticket :is(h2, q)"))
       == [viewer.label, "I can see that in a ditch for free."]
     expect_ten_lines_on_laptop(tab)
