@@ -1,6 +1,6 @@
 // What each control and key does to the saved game.
 import test_tabs { css, role, wait }
-import ./helpers { expect_no_save, open_booth, saved_booth }
+import ./helpers { drag_across, expect_no_save, open_booth, saved_booth }
 import ./keys
 import ./rules/booth { booth_with }
 import ./rules/credit { credit_shards }
@@ -35,9 +35,7 @@ test "however a peep is started, it saves just what the rules give for it" {
     :nudge_key => tab.press("n")
     :click => tab.click(css(".barrel"))
     :drag => {
-      tab.point_at(css(".barrel"), 100.0, 250.0)
-      tab.pointer_down()
-      tab.point_at(css(".barrel"), 200.0, 250.0)
+      drag_across(tab, 100.0)
       tab.pointer_up()
     }
     :switch => tab.click("Clockwork")

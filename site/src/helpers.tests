@@ -1,13 +1,16 @@
 // The steps and questions that the page tests share.
 import json
 import sim { always }
-import test_tabs { BrowserTab, css, open_blank_tab, wait }
+import test_tabs { BrowserTab, TestColor, css, open_blank_tab, role, wait }
 import ./rules/booth { Booth }
 import ./rules/point { Point }
 
-pub fn open_booth(booth: Booth) -> BrowserTab {
-  tab = open_blank_tab()
-  tab.store(:local, "booth", json.encode(booth))
+pub fn open_booth(booth: Booth) -> BrowserTab { open_save(json.encode(booth)) }
+
+// Opens the page over this saved text, or over none.
+pub fn open_save(text: Text?, browser: Str = "tab") -> BrowserTab {
+  tab = open_blank_tab(browser: browser)
+  tab.store(:local, "booth", text)
   tab.visit("/")
   tab.set_frame_rate(5)
   tab
@@ -35,6 +38,22 @@ pub fn turn(tab: BrowserTab) {
   wait(2s)
 }
 
+pub fn nudge(tab: BrowserTab) {
+  tab.click("Nudge")
+  wait(1200ms)
+}
+
+pub fn start_over(tab: BrowserTab) {
+  for button in ["How to play", "Start over", "Pack up the booth"] { tab.click(button) }
+}
+
+// Grips the glass with the mouse, this far from its left, and drags it sideways without letting go.
+pub fn drag_across(tab: BrowserTab, pixels: F64, from: F64 = 100.0) {
+  tab.point_at(css(".barrel"), from, 250.0)
+  tab.pointer_down()
+  tab.point_at(css(".barrel"), from + pixels, 250.0)
+}
+
 pub fn purse(tab: BrowserTab) -> Text { tab.texts(css(".purse strong")).join("") }
 
 // The middle of an element, measured from the window's corner.
@@ -42,6 +61,20 @@ pub fn middle_of(tab: BrowserTab, target: Str) -> Point {
   box = tab.bounding_box(target)
   Point { x: box.x + box.width / 2.0, y: box.y + box.height / 2.0 }
 }
+
+// Where a point of the chamber is in its picture, in pixels from the corner. The chamber's middle and
+// radius are written out here, so that a slip in the page's own can't move the tests along with it.
+pub fn place_in_chamber(tab: BrowserTab, at: Point) -> Point {
+  radius = tab.bounding_box(chamber_picture()).width / 2.0
+  Point { x: 1.0 + at.x / 790.0, y: 1.0 - (at.y - 520.0) / 790.0 } * radius
+}
+
+pub fn color_in_chamber(tab: BrowserTab, at: Point) -> TestColor {
+  place = place_in_chamber(tab, at)
+  tab.color_at(chamber_picture(), place.x, place.y)
+}
+
+pub fn chamber_picture() -> Text { role(:img, "The chamber, with the wedge lit") }
 
 pub type Hand = mouse | finger
 

@@ -1,8 +1,10 @@
 // After a yes, every tab shows a new booth that stands still.
 import json
-import test_tabs { BrowserTab, css, open_blank_tab, open_tab, role, wait }
+import test_tabs { BrowserTab, css, open_tab, role, wait }
 import ./booths { grown_booth, three_gems, winning_booth }
-import ./helpers { expect_no_save, open_booth, purse, saved_booth, turn }
+import ./helpers {
+  drag_across, expect_no_save, open_booth, open_save, purse, saved_booth, start_over, turn,
+}
 import ./rules/booth { Booth, booth_with, with_clockwork, with_purse }
 import ./rules/samples { forge }
 
@@ -44,10 +46,6 @@ test "starting over in mid-turn leaves a new booth, standing still" {
   wait(5s)
   expect saved_booth(tab) == Booth() and tab.is_visible("Step right up!")
   expect tab.count(css("dialog, .coin, .controls.busy")) == 0
-}
-
-fn start_over(tab: BrowserTab) {
-  for button in ["How to play", "Start over", "Pack up the booth"] { tab.click(button) }
 }
 
 test "starting over takes back the pins, the commissions and the rosette" {
@@ -106,11 +104,7 @@ type Activity = turning | dragging | wound_and_resting | wound_and_turning
 fn begin(tab: BrowserTab, activity: Activity) {
   match activity {
     :turning => tab.click("Turn")
-    :dragging => {
-      tab.point_at(css(".barrel"), 100.0, 250.0)
-      tab.pointer_down()
-      tab.point_at(css(".barrel"), 200.0, 250.0)
-    }
+    :dragging => drag_across(tab, 100.0)
     :wound_and_resting => tab.click("Buy a clockwork crank for $2.00")
     :wound_and_turning => {
       tab.click("Buy a clockwork crank for $2.00")
@@ -153,14 +147,6 @@ fn text_of(saved: Saved) -> Text? {
   }
 }
 
-fn open_saved(saved: Saved, browser: Str) -> BrowserTab {
-  tab = open_blank_tab(browser: browser)
-  tab.store(:local, "booth", text_of(saved))
-  tab.visit("/")
-  tab.set_frame_rate(5)
-  tab
-}
-
 // What a tab shows, without the line for its address.
 fn sight_of(tab: BrowserTab) -> List<Text> { tab.screen().lines()[1..].map(line => Text(line)) }
 
@@ -178,7 +164,7 @@ test "starting over makes every tab look like a first visit, whatever was saved 
   )
 
   first_visit = open_tab("/", browser: "another")
-  other = open_saved(saved, "tab")
+  other = open_save(text_of(saved))
   tab = open_tab("/")
   for each_tab in [first_visit, other, tab] { each_tab.click("Album") }
   if steps is "turn" | "prize" { other.click("Turn") }
@@ -203,7 +189,7 @@ test "starting over makes every tab look like a first visit, whatever was saved 
 test "a frozen tab that never heard of starting over doesn't pay into the new booth" {
   set_time_limit(2m)
   saved = each(Saved.new, Saved.played)
-  (frozen, tab) = (open_saved(saved, "frozen"), open_saved(saved, "tab"))
+  (frozen, tab) = (open_save(text_of(saved), browser: "frozen"), open_save(text_of(saved)))
   frozen.click("Turn")
   start_over(tab)
   for key in tab.stored_keys(:local) {

@@ -30,7 +30,7 @@ pub fn pinned_booth(pieces: [Piece], mirrors: Mirrors = :six, lamp: Lamp = :cand
   booth
 }
 
-fn turn(seed: Int) -> Tumble { Tumble { motion: :turn, seed } }
+fn seeded_turn(seed: Int) -> Tumble { Tumble { motion: :turn, seed } }
 
 fn reasons(peep: Peep) -> List<Reason> { peep.receipt.lines.map(line => line.reason) }
 
@@ -43,9 +43,9 @@ test "a new booth has three bits of bottle glass, all of which show, and no mone
 
 test "the same view is fresh once, and then a repeat" {
   var booth = Booth()
-  expect reasons(booth.show(turn(7))).last() == some(:fresh)
-  expect reasons(booth.show(turn(7))).last() == some(:repeat(1))
-  expect reasons(booth.show(turn(7))).last() == some(:repeat(2))
+  expect reasons(booth.show(seeded_turn(7))).last() == some(:fresh)
+  expect reasons(booth.show(seeded_turn(7))).last() == some(:repeat(1))
+  expect reasons(booth.show(seeded_turn(7))).last() == some(:repeat(2))
 }
 
 test "the purse, the shards' records and the album all agree with the receipts" (
@@ -64,7 +64,7 @@ test "the purse, the shards' records and the album all agree with the receipts" 
 test "what a shard has earned doesn't depend on where it comes in the list" {
   var booth = Booth(), backward = Booth { ..Booth(), shards: Booth().shards.reversed() }
   for seed in 0..100 {
-    expect booth.show(turn(seed)).receipt == backward.show(turn(seed)).receipt
+    expect booth.show(seeded_turn(seed)).receipt == backward.show(seeded_turn(seed)).receipt
   }
 
   // Two shards can have the same right to an odd cent, and then one of them has to have it.
@@ -115,7 +115,7 @@ test "there's room for 24 shards" {
 test "a shard in the drawer is left out of the view, and its record stands still" {
   var booth = Booth()
   booth.set_aside(2)
-  expect booth.show(turn(1)).scene.pieces.map(piece => piece.id) == [1, 3]
+  expect booth.show(seeded_turn(1)).scene.pieces.map(piece => piece.id) == [1, 3]
   expect booth.shards.map(shard => shard.record.recent.size) == [1, 0, 1]
   booth.put_back(2)
   expect ids_in_chamber(booth) == [1, 2, 3]
@@ -229,7 +229,7 @@ test "the change reaches the purse, and leaves the shards' records and the fees 
 test "a new booth's jar pays for itself within twenty peeps" {
   var booth = booth_with(25), change = 0
   expect booth.buy(:jar)
-  for seed in 0..20 { change += booth.show(turn(seed)).receipt.change() }
+  for seed in 0..20 { change += booth.show(seeded_turn(seed)).receipt.change() }
   expect change >= 25
 }
 
@@ -288,7 +288,7 @@ fn expect_tickets_to_match_model(steps: [Step]) {
 // A step that shows a peep returns it.
 fn take_step(edit booth: Booth, step: Step) -> Peep? {
   match step {
-    :turn(seed) => return booth.show(turn(Int(seed)))
+    :turn(seed) => return booth.show(seeded_turn(Int(seed)))
     :tumble(tumble) => return booth.show(tumble)
     :buy(ware) => booth.buy(ware)
     :fit(mirrors) => booth.fit_mirrors(mirrors)
@@ -318,7 +318,7 @@ test "so it is in a long game with a full chamber, between each pair of mirrors"
   var steps: List<Step> = [:buy(:mirrors(mirrors)), :buy(:lamp(Lamp.all[Int(mirrors) % 5]))]
   for i in 0..21 {
     steps.push(:buy(:glass(Glass { color: Color.all[i % 9], cut: Cut.all[i % 4] })))
-    steps.extend([:tumble(turn(i)), :tumble(Tumble { motion: :nudge, seed: i }), :reload])
+    steps.extend([:tumble(seeded_turn(i)), :tumble(Tumble { motion: :nudge, seed: i }), :reload])
   }
 
   steps.extend([:buy(:jar), :turn(true), :reload, :turn(true), :turn(false)])

@@ -1,11 +1,11 @@
 import ./model
 import ./pattern { Memory }
-import ./samples { asked_for, book_with, peep_of }
+import ./samples { asked_for, book_with, peep_with }
 
 test "the first three unfilled commissions are on offer, until there are fewer" {
   var book = OrderBook()
   expect book.on_offer() == [:farmer, :sailor, :juggler]
-  expect book.fill(peep_of(asked_for(:sailor))) == 100
+  expect book.fill(peep_with(asked_for(:sailor))) == 100
   expect book.on_offer() == [:farmer, :juggler, :beekeeper]
   expect book_with(9).on_offer() == [:mayor] and not book_with(9).is_complete()
   expect book_with(10).on_offer().is_empty() and book_with(10).is_complete()
@@ -20,7 +20,7 @@ test "any ring may be empty or of any color, but a named one has to have its own
 fn fees_paid(patterns: [Pattern]) -> List<Int> {
   var book = OrderBook(), memory = Memory(), fees = List<Int>()
   for number, pattern in patterns {
-    peep = peep_of(pattern, number: number, repeats: memory.times_seen(pattern))
+    peep = peep_with(pattern, number: number, repeats: memory.times_seen(pattern))
     memory.remember(pattern)
     fees.push(book.fill(peep))
     expect fees.last() == fees_for(book.filled_by(peep))

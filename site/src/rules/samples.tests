@@ -29,7 +29,7 @@ pub fn scatter(shards: [Scattered]) -> List<Piece> {
 }
 
 // A peep that's said to have this pattern, though its wedge is empty.
-pub fn peep_of(pattern: Pattern, number: Int = 0, repeats: Size = 0) -> Peep {
+pub fn peep_with(pattern: Pattern, number: Int = 0, repeats: Size = 0) -> Peep {
   scene = scene_of([], mirrors: :twenty_four)
   Peep { number, viewer: :twins, scene, pattern, receipt: charge(scene.sight(), :green, repeats) }
 }
@@ -41,7 +41,7 @@ pub fn asked_for(wanted: Commission) -> Pattern {
 // A book in which the first few commissions are filled.
 pub fn book_with(filled: Size) -> OrderBook {
   var book = OrderBook()
-  for wanted in Commission.all[..filled] { _ = book.fill(peep_of(asked_for(wanted))) }
+  for wanted in Commission.all[..filled] { _ = book.fill(peep_with(asked_for(wanted))) }
   book
 }
 

@@ -1,5 +1,8 @@
-import test_tabs { BrowserTab, TestColor, css, open_tab, role, wait }
-import ../helpers { expect_no_save, open_booth, purse, saved_booth, turn }
+import test_tabs { BrowserTab, TestColor, css, open_tab, wait }
+import ../helpers {
+  chamber_picture, color_in_chamber, expect_no_save, open_booth, place_in_chamber, purse,
+  saved_booth, turn,
+}
 import ../rules/booth { Booth, booth_of, booth_with }
 import ../rules/optics { Mirrors }
 import ../rules/point { Point }
@@ -8,11 +11,7 @@ import ../rules/samples { gem }
 with test_tabs
 
 // How red the chamber is at a point in its own coordinates.
-fn redness(tab: BrowserTab, x: F64, y: F64) -> Int {
-  chamber = role(:img, "The chamber, with the wedge lit")
-  radius = tab.bounding_box(chamber).width / 2.0
-  tab.color_at(chamber, radius * (1.0 + x / 790.0), radius * (1.0 - (y - 520.0) / 790.0)).r
-}
+fn redness(tab: BrowserTab, x: F64, y: F64) -> Int { color_in_chamber(tab, Point { x, y }).r }
 
 test "the chamber lights the glass that's in the wedge, and counts it and its mud" {
   // Two gems lie exactly on one another, so half of the glass in view is mud.
@@ -72,9 +71,8 @@ test "on a phone the picture is above the ticket, and fits on the screen with Tu
 }
 
 fn tap(tab: BrowserTab, at: Point) {
-  picture = css(".chamber canvas")
-  radius = tab.bounding_box(picture).width / 2.0
-  tab.finger_down(picture, radius * (1.0 + at.x / 790.0), radius * (1.0 - (at.y - 520.0) / 790.0))
+  place = place_in_chamber(tab, at)
+  tab.finger_down(chamber_picture(), place.x, place.y)
   tab.finger_up()
 }
 

@@ -1,15 +1,9 @@
 import test_tabs { BrowserTab, TestColor, css, role, wait }
-import ../helpers { open_booth, saved_booth }
+import ../helpers { drag_across, open_booth, saved_booth }
 import ../rules/booth { Booth }
 import ../rules/point { Point }
 
 with test_tabs
-
-fn drag_across(tab: BrowserTab, pixels: F64) {
-  tab.point_at(css(".barrel"), 100.0, 250.0)
-  tab.pointer_down()
-  tab.point_at(css(".barrel"), 100.0 + pixels, 250.0)
-}
 
 // A row of pixels across the view.
 fn glimpse(tab: BrowserTab) -> List<TestColor> {

@@ -1,9 +1,10 @@
 import json
 import test_tabs { BrowserTab, TestColor, css, role, wait }
 import ../booths { grown_booth }
-import ../helpers { open_booth, purse, saved_booth, turn }
+import ../helpers { color_in_chamber, open_booth, purse, saved_booth, turn }
 import ../rules/booth { Booth, booth_of, booth_with }
 import ../rules/glass { Color }
+import ../rules/point { Point }
 import ../rules/samples { gem }
 import ../rules/tumble { Tumble }
 
@@ -150,11 +151,8 @@ fn open_ruby_beside_green() -> BrowserTab {
   tab
 }
 
-fn ruby_edge(tab: BrowserTab) -> TestColor {
-  chamber = role(:img, "The chamber, with the wedge lit")
-  radius = tab.bounding_box(chamber).width / 2.0
-  tab.color_at(chamber, radius * (1.0 + 400.0 / 790.0), radius * (1.0 + 146.0 / 790.0))
-}
+// The ruby's flat side is 146 below its middle.
+fn ruby_edge(tab: BrowserTab) -> TestColor { color_in_chamber(tab, Point { x: 400.0, y: 374.0 }) }
 
 test "pointing at a row outlines its shard in the chamber" {
   tab = open_ruby_beside_green()

@@ -1,19 +1,14 @@
 import test_tabs { BrowserTab, css, wait }
 import ../booths { winning_booth }
-import ../helpers { Hand, expect_no_save, middle_of, open_booth, press_at, saved_booth }
+import ../helpers {
+  Hand, drag_across, expect_no_save, middle_of, nudge, open_booth, press_at, saved_booth,
+}
 import ../keys
 import ../rules/booth { Booth, booth_of }
-import ../rules/glass { Color, Glass, Piece }
 import ../rules/point { Point }
 import ../rules/samples { gem }
-import ../rules/tumble { Tumble }
 
 with test_tabs
-
-fn nudge(tab: BrowserTab) {
-  tab.click("Nudge")
-  wait(1200ms)
-}
 
 test "a new booth is told what to aim for" {
   tab = open_booth(Booth())
@@ -36,8 +31,7 @@ test "a good peep raises the booth's standing, and a poorer one doesn't lower it
 }
 
 test "the prize is given once, and the game goes on" {
-  booth = booth_of(prize_glass(), mirrors: :twenty_four, lamp: :arc)
-  tab = open_booth(booth)
+  tab = open_booth(winning_booth())
   nudge(tab)
   tab.press("space")
   expect tab.has_text(css("dialog"), "on peep no. 1")
@@ -50,7 +44,7 @@ test "the prize is given once, and the game goes on" {
 test "taking the prize leaves the saved game as the winning peep left it" {
   set_time_limit(2m)
   is_escape = each(false, true)
-  tab = open_booth(booth_of(prize_glass(), mirrors: :twenty_four, lamp: :arc))
+  tab = open_booth(winning_booth())
   nudge(tab)
   won = saved_booth(tab)
   winner = won.last_peep else panic("nobody has paid")
@@ -66,11 +60,9 @@ test "taking the prize leaves the saved game as the winning peep left it" {
 }
 
 test "a prize that interrupts a drag doesn't leave the tube following the pointer" {
-  tab = open_booth(booth_of(prize_glass(), mirrors: :twenty_four, lamp: :arc))
+  tab = open_booth(winning_booth())
   tab.click("Nudge")
-  tab.point_at(css(".barrel"), 20.0, 250.0)
-  tab.pointer_down()
-  tab.point_at(css(".barrel"), 600.0, 250.0)
+  drag_across(tab, 580.0, from: 20.0)
   wait(2s)
   tab.pointer_up()
   tab.click("Keep the booth open")
@@ -138,15 +130,4 @@ test "the keys close the prize even in its first second" {
   tab.press("tab")
   tab.press(key)
   expect tab.count(css(".prize")) == 0
-}
-
-// Fine glass, which this seed happens to lay out so well that any nudge wins.
-fn prize_glass() -> List<Piece> {
-  colors: List<Color> = [:ruby, :ruby, :ruby, :opal, :opal, :violet, :cobalt, :rose, :lemon, :green]
-  List.filled_by(colors.size, id => {
-    Tumble { motion: :turn, seed: 478 }.land(Piece {
-      id,
-      glass: Glass { color: colors[id], cut: :petal },
-    })
-  })
 }

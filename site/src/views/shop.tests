@@ -1,6 +1,6 @@
 import json
 import test_tabs { css, open_tab, wait }
-import ../helpers { open_booth, purse, saved_booth }
+import ../helpers { open_booth, purse, saved_booth, start_over }
 import ../rules/booth { booth_with }
 
 with test_tabs
@@ -61,7 +61,7 @@ test "the tip jar is sold once, for 25¢, until the player starts over" {
     tab.reload()
   }
 
-  for button in ["How to play", "Start over", "Pack up the booth"] { tab.click(button) }
+  start_over(tab)
   expect tab.is_visible(buy_jar) and not saved_booth(tab).has_jar
 }
 
