@@ -56,6 +56,10 @@ pub fn drag_across(tab: BrowserTab, pixels: F64, from: F64 = 100.0) {
 
 pub fn purse(tab: BrowserTab) -> Text { tab.texts(css(".purse strong")).join("") }
 
+pub fn warns_of_lost_game(tab: BrowserTab) -> Bool {
+  tab.count(role(:alert), showing: "Your saved game couldn't be read") == 1
+}
+
 // The middle of an element, measured from the window's corner.
 pub fn middle_of(tab: BrowserTab, target: Str) -> Point {
   box = tab.bounding_box(target)
