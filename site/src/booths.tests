@@ -20,6 +20,11 @@ pub fn grown_booth(colors: [Color], mirrors: Mirrors, lamp: Lamp, peeps: Int) ->
   booth
 }
 
+// It has all 24 shards in the chamber, and the arc lamp.
+pub fn full_booth(mirrors: Mirrors, peeps: Int) -> Booth {
+  grown_booth(List.filled_by(21, i => Color.all[i % 9]), mirrors, :arc, peeps)
+}
+
 // A booth with just three gems, all pinned on the wedge's center line, and its first few
 // commissions filled.
 pub fn three_gems(

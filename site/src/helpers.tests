@@ -16,6 +16,14 @@ pub fn open_save(text: Text?, browser: Str = "tab") -> BrowserTab {
   tab
 }
 
+// A window of this size, in which the tumble isn't drawn, since that's what takes the time.
+pub fn open_window(booth: Booth, width: Int, height: Int) -> BrowserTab {
+  tab = open_booth(booth)
+  tab.set_reduced_motion(true)
+  tab.resize(width, height)
+  tab
+}
+
 pub fn saved_booth(tab: BrowserTab) -> Booth {
   json.decode<Booth>(tab.stored(:local, "booth") else panic("nothing has been saved"))
 }
@@ -66,8 +74,9 @@ pub fn middle_of(tab: BrowserTab, target: Str) -> Point {
   Point { x: box.x + box.width / 2.0, y: box.y + box.height / 2.0 }
 }
 
-// Where a point of the chamber is in its picture, in pixels from the corner. The chamber's middle and
-// radius are written out here, so that a slip in the page's own can't move the tests along with it.
+// Where a point of the chamber is in its picture, in pixels from the corner. The chamber's middle
+// and radius are written out here, so that a slip in the page's own can't move the tests along with
+// it.
 pub fn place_in_chamber(tab: BrowserTab, at: Point) -> Point {
   radius = tab.bounding_box(chamber_picture()).width / 2.0
   Point { x: 1.0 + at.x / 790.0, y: 1.0 - (at.y - 520.0) / 790.0 } * radius

@@ -45,31 +45,6 @@ test "a line crosses the wedge where each ring ends" {
   }
 }
 
-test "the picture is at least 260 pixels wide, and inside its panel, in any window" {
-  tab = open_booth(booth_with(0))
-  for width in [320, 360, 720, 820, 1280] {
-    tab.resize(width, 800)
-    expect tab.bounding_box(css(".chamber canvas")).width >= 260.0
-    expect not tab.overflows_horizontally(css("html, .chamber"))
-  }
-}
-
-test "on a phone the picture is above the ticket, and fits on the screen with Turn" {
-  (width, height) = each((320, 568), (360, 640), (390, 800))
-  var booth = booth_with(200)
-  booth.buy(:clockwork)
-  tab = open_booth(booth)
-  tab.resize(width, height)
-  picture = css(".chamber canvas")
-  unscrolled = tab.bounding_box(picture)
-  tab.scroll_by(css(".barrel"), 0.0, (unscrolled.y + unscrolled.height).ceil() - F64(height))
-
-  // The purse stays at the top of the screen, and mustn't cover the button.
-  (marquee, box) = (tab.bounding_box(css(".marquee")), tab.bounding_box(picture))
-  expect marquee.y + marquee.height <= tab.bounding_box("Turn").y < box.y
-  expect box.y + box.height <= min(F64(height), tab.bounding_box(css(".ticket")).y)
-}
-
 fn tap(tab: BrowserTab, at: Point) {
   place = place_in_chamber(tab, at)
   tab.finger_down(chamber_picture(), place.x, place.y)

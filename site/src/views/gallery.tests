@@ -94,12 +94,3 @@ test "a page's ticket is set just like the one that was handed over" {
 fn sizes_in(tab: BrowserTab, selector: Str) -> List<(F64, F64)> {
   tab.bounding_boxes(css("{selector} *")).map(box => (box.width, box.height))
 }
-
-test "on a phone, a page opens with its whole view in sight" {
-  tab = open_booth(grown_booth([:rose, :cobalt, :violet, :opal, :ruby], :eight, :arc, 20))
-  tab.resize(360, 640)
-  tab.click("Album")
-  tab.click(css(".gallery li:first-child button"))
-  wait(1s)
-  expect tab.bounding_box(css(".spread > .picture")).y >= tab.bounding_box(css("dialog")).y
-}

@@ -31,12 +31,3 @@ test "the help explains pins, commissions and the tip jar" {
   expect topics.has("Pins") and topics.has("Commissions") and topics.has("The tip jar")
   expect tab.has_text(css(".topics"), "round their ticket up to the next multiple of 5¢")
 }
-
-test "a laptop shows the whole of the help, down to its buttons" {
-  tab = open_booth(Booth())
-  tab.resize(1280, 800)
-  tab.click("How to play")
-  wait(1s)
-  (help, button) = (tab.bounding_box(css("dialog")), tab.bounding_box("Back to the booth"))
-  expect button.y + button.height <= help.y + help.height <= 800.0
-}

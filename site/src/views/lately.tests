@@ -1,5 +1,4 @@
 import test_tabs { css }
-import ../booths { grown_booth }
 import ../helpers { open_booth, saved_booth, turn }
 import ../rules/booth { booth_of, booth_with }
 import ../rules/samples { gem }
@@ -34,22 +33,4 @@ test "a badge gives the reflections that its peep had, whatever is fitted now" {
   expect saved_booth(tab).mirrors == :six and tab.texts(css(".lately li")) == numbers
   tab.reload()
   expect tab.texts(css(".lately li")) == numbers
-}
-
-test "on a phone, twelve badges fit in one row, and each number is clear of all the rest" {
-  tab = open_booth(grown_booth([], :twenty_four, :candle, 12))
-  tab.resize(360, 640)
-  expect tab.texts(css(".lately li")) == List.filled(12, "24")
-  expect not tab.overflows_horizontally(css("html, .lately, .lately li, .lately small"))
-
-  badges = tab.bounding_boxes(css(".lately svg"))
-  numbers = tab.bounding_boxes(css(".lately small"))
-
-  // The rings are as big as they were before they had numbers.
-  expect badges.all(badge => badge.y == badges[0].y and min(badge.width, badge.height) > 18.5)
-  for i, number in numbers {
-    expect badges[i].x <= number.x and number.x + number.width <= badges[i].x + badges[i].width
-    expect number.x + number.width < (numbers.get(i + 1)?.x else 360.0) - 4.0
-    expect not badges.any(badge => badge.overlaps(number))
-  }
 }

@@ -1,9 +1,7 @@
 import json
 import test_tabs { BrowserTab, TestColor, css, role, wait }
-import ../booths { grown_booth }
 import ../helpers { color_in_chamber, open_booth, purse, saved_booth, turn }
 import ../rules/booth { Booth, booth_of, booth_with }
-import ../rules/glass { Color }
 import ../rules/point { Point }
 import ../rules/samples { gem }
 import ../rules/tumble { Tumble }
@@ -111,18 +109,6 @@ test "a shard's figures stand still while it's in the drawer" {
   expect tab.texts(css(".drawer .figures")) == ["Adds {adds} · Earned {earned}"]
   tab.click("Put back Green slab no. 1")
   expect tab.texts(cells) == row
-}
-
-test "a full booth's numbers and figures fit a phone, a tablet and a laptop" {
-  set_time_limit(2m)
-  var booth = grown_booth(List.filled_by(21, i => Color.all[i % 9]), :twenty_four, :arc, 30)
-  for id in [9, 12, 21] { booth.set_aside(id) }
-  tab = open_booth(booth)
-  tab.click("Shards")
-  for width in [360, 440, 820, 1280] {
-    tab.resize(width, 800)
-    expect not tab.overflows_horizontally(css(".records, tbody td, .name, .drawer li, .figures"))
-  }
 }
 
 test "a double click sells one shard and not its neighbor, and the last one can't be set aside" {

@@ -88,15 +88,3 @@ test "the mayor pays no fee before his commission is on offer" {
   turn(tab)
   expect ticket(tab) == "$5.34" and purse(tab) == "$5.34" and slip(tab).is_empty()
 }
-
-test "on a phone, the shop stays put as the clockwork brings a slip or a note" {
-  booth = three_gems([:lemon, :amber, :aqua], mirrors: :eight)
-  tab = open_booth(with_clockwork(booth))
-  tab.resize(390, 800)
-  for brought in [".slip", ".missed"] {
-    tab.press("c")
-    top = tab.bounding_box(css(".counter")).y
-    wait(4s)
-    expect tab.count(css(brought)) == 1 and tab.bounding_box(css(".counter")).y == top
-  }
-}

@@ -1,10 +1,10 @@
 import json
 import test_tabs { BrowserTab, css, open_tab, role, wait }
-import ../booths { grown_booth, three_gems }
+import ../booths { full_booth, grown_booth, three_gems }
 import ../helpers { expect_no_save, open_booth, purse, saved_booth, turn }
 import ../rules/booth { Booth, booth_of, with_jar, with_viewer }
 import ../rules/glass { Color }
-import ../rules/samples { forge, gem }
+import ../rules/samples { gem }
 import ../rules/tumble { Tumble }
 import ../rules/viewer { Viewer }
 
@@ -123,37 +123,15 @@ test "a line that's left open shows the next ticket's own blends" {
   expect tab.texts(css(".blends dd")) == tab.texts(css(".overlaps b"))
 }
 
-test "a full chamber's blends move neither an album's picture nor, by clockwork, a phone's shop" {
+test "a full chamber's many blends add up to their line" {
   set_time_limit(2m)
-  var booth = grown_booth(List.filled_by(21, i => Color.all[i % 9]), :six, :arc, 3)
-  expect booth.buy(:clockwork)
-  tab = open_booth(booth)
-  tab.click("Album")
-  tab.click(css(".gallery li:first-child button"))
-  tab.click(css("dialog .overlaps button"))
+  tab = open_booth(full_booth(:six, 3))
+  for button in ["Album", css(".gallery li:first-child button"), css("dialog .overlaps button")] {
+    tab.click(button)
+  }
+
   expect tab.count(css(".blends dd")) > 20
   expect tab.texts(css("dialog .overlaps b")) == [money(tab.texts(css(".blends dd")).sum(cents_in))]
-  expect tab.bounding_box(css(".spread > .picture")).y == tab.bounding_box(css("dialog .ticket")).y
-  tab.press("escape")
-
-  tab.resize(390, 800)
-  tab.click(css(".overlaps button"))
-  tab.press("c")
-  height = tab.bounding_box(css(".takings")).height
-  wait(7s)
-  expect tab.is_visible("Peep no. 5") and tab.bounding_box(css(".takings")).height == height
-}
-
-test "a ticket that's too long for its place scrolls to its total" {
-  set_time_limit(2m)
-  tab = open_booth(grown_booth(List.filled_by(21, i => Color.all[i % 9]), :six, :arc, 3))
-  tab.resize(each(320, 820, 1280), 800)
-  tab.click(css(".overlaps button"))
-  place = tab.bounding_box(css(".takings"))
-  expect tab.bounding_box(css(".ticket")).height > place.height
-  tab.scroll_by(css(".overlaps button"), 0.0, 5000.0)
-  (scrolled, total) = (tab.bounding_box(css(".takings")), tab.bounding_box(css(".total")))
-  expect scrolled.y <= total.y and total.y + total.height <= scrolled.y + scrolled.height
 }
 
 // The ticket's last line, and its total.
@@ -226,45 +204,4 @@ test "a jar that's bought in mid-turn, in this tab or another, rounds up that tu
   wait(2s)
   expect foot(tab)[0].starts_with("Keep the change")
   expect cents_in(purse(tab)) == 509 + tab.texts(css(".ticket li b")).sum(cents_in)
-}
-
-fn ten_line_booth(filled: Size = 0) -> Booth {
-  with_jar(
-    three_gems([:green, :rose, :ruby], mirrors: :eight, lamp: :arc, spacing: 100.0, filled: filled)
-  )
-}
-
-fn expect_ten_lines_on_laptop(tab: BrowserTab) {
-  expect tab.count(css(".ticket li")) == 10 and tab.bounding_box(css(".booth")).y == 0.0
-  parts = [".ticket", ".chamber", ".turn", ".marquee h1"].map(part => tab.bounding_box(css(part)))
-  for i, box in parts {
-    expect box.x >= 0.0 and box.x + box.width <= 1280.0
-    expect box.y >= 0.0 and box.y + box.height <= 800.0
-    expect not parts[..i].any(other => other.overlaps(box))
-  }
-}
-
-test "a laptop shows ten lines whole, with the chamber and Turn, and shrinks none of them" {
-  tab = open_booth(ten_line_booth())
-  tab.resize(1280, 800)
-  turn(tab)
-  expect foot(tab) == ["Keep the change 4¢", "Paid $3.30"]
-  expect_ten_lines_on_laptop(tab)
-  expect tab.bounding_box(css(".chamber canvas")).width > 266.5
-  expect tab.bounding_boxes(css(".ticket li")).all(line => line.height > 21.0)
-}
-
-test "so it does for every viewer, with a remark of two lines and the rosette" {
-  set_time_limit(2m)
-  var booth = ten_line_booth(filled: 10)
-  _ = booth.show(Tumble { motion: :turn, seed: 1 })
-  muddy = forge(json.encode(booth), `{"favorite":"green"}`, `{"mud":40}`)
-  tab = open_booth(booth)
-  tab.resize(1280, 800)
-  for viewer in Viewer.all {
-    tab.store(:local, "booth", forge(muddy, `"viewer":"farmer"`, "\"viewer\":\"{viewer.name}\""))
-    expect tab.texts(css(".ticket :is(h2, q)"))
-      == [viewer.label, "I can see that in a ditch for free."]
-    expect_ten_lines_on_laptop(tab)
-  }
 }

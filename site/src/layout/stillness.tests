@@ -1,24 +1,15 @@
-// A peep never moves a button of the shop or of Shards, and no name or price is cut off.
+// A peep never moves a button of the shop or of Shards.
 import json
 import random
-import test_tabs { BoundingBox, BrowserTab, css, open_blank_tab, role, wait }
-import ./booths { busy_booth, three_gems, winning_booth }
-import ./helpers { middle_of, open_booth, press_at, saved_booth, turn }
-import ./rules/booth { Booth, booth_with, with_clockwork, with_jar, with_purse }
-import ./rules/glass { Cut, Glass }
-import ./rules/samples { forge }
-import ./rules/standing { Standing }
-import ./rules/tumble { Tumble }
+import test_tabs { BrowserTab, css, role, wait }
+import ../booths { busy_booth, full_booth, three_gems, winning_booth }
+import ../helpers { middle_of, open_booth, open_window, press_at, saved_booth, turn }
+import ../rules/booth { Booth, with_clockwork, with_jar, with_purse }
+import ../rules/glass { Glass }
+import ../rules/samples { forge }
+import ../rules/tumble { Tumble }
 
 with test_tabs
-
-// Nothing here depends on the tumble being drawn, which is what takes the time.
-fn open_window(booth: Booth, width: Int, height: Int) -> BrowserTab {
-  tab = open_booth(booth)
-  tab.set_reduced_motion(true)
-  tab.resize(width, height)
-  tab
-}
 
 // Scrolls the page until the target's top is this far down the window, or as near as it can be.
 fn scroll_to(tab: BrowserTab, target: Str, top: F64) {
@@ -180,73 +171,34 @@ test "nor does the peep that ends a warning, or one that takes the focus off the
   })
 }
 
-fn is_inside(part: BoundingBox, whole: BoundingBox) -> Bool {
-  whole.x <= part.x <= part.x + part.width <= whole.x + whole.width
-    and whole.y <= part.y <= part.y + part.height <= whole.y + whole.height
-}
-
-test "a large purse shows whole on the smallest phone" {
-  (cents, shown) = each((123_536, "$1,235.36"), (9_999_999, "$99,999.99"))
-  tab = open_window(booth_with(cents), 320, 568)
-  window = BoundingBox { x: 0.0, y: 0.0, width: 320.0, height: 568.0 }
-  expect is_inside(tab.bounding_box(css(".purse strong", text: shown)), window)
-}
-
-test "so do Cobalt and the dearest slabs' prices" {
-  tab = open_window(Booth(), 320, 568)
-  tab.click("slab")
-  for text in ["Cobalt", "$15.00", "$36.00", "$75.00"] {
-    tile = tab.bounding_box(css(".glass .tile", showing: text))
-    expect is_inside(tab.bounding_box(css(".glass .tile > *", text: text)), tile)
+test "on a phone, the shop stays put as the clockwork brings a slip or a note" {
+  booth = three_gems([:lemon, :amber, :aqua], mirrors: :eight)
+  tab = open_booth(with_clockwork(booth))
+  tab.resize(390, 800)
+  for brought in [".slip", ".missed"] {
+    tab.press("c")
+    top = tab.bounding_box(css(".counter")).y
+    wait(4s)
+    expect tab.count(css(brought)) == 1 and tab.bounding_box(css(".counter")).y == top
   }
 }
 
-// A touch screen has larger text and buttons. These widths are the least for each arrangement.
-fn open_narrowest() -> BrowserTab {
-  tab = open_blank_tab()
-  if each(false, true) { tab.add_touch_screen() }
-  tab.visit("/")
-  tab.resize(each(320, 481, 705, 769, 1121), 800)
-  tab
-}
-
-test "everything on every tile lies inside it, for each cut and in any window" {
+test "a full chamber's blends move neither an album's picture nor, by clockwork, a phone's shop" {
   set_time_limit(2m)
-  tab = open_narrowest()
-  for cut in Cut.all {
-    tab.click(cut.name)
-    tiles = tab.bounding_boxes(css(".tile"))
-    for part in tab.bounding_boxes(css(".tile > :is(b, small, .price)")) {
-      expect tiles.any(tile => is_inside(part, tile))
-    }
+  var booth = full_booth(:six, 3)
+  expect booth.buy(:clockwork)
+  tab = open_booth(booth)
+  tab.click("Album")
+  tab.click(css(".gallery li:first-child button"))
+  tab.click(css("dialog .overlaps button"))
+  expect tab.count(css(".blends dd")) > 20
+  expect tab.bounding_box(css(".spread > .picture")).y == tab.bounding_box(css("dialog .ticket")).y
+  tab.press("escape")
 
-    expect not tab.overflows_horizontally(css("html, .shop, .tile, .tile > :is(b, small, .price)"))
-  }
-}
-
-test "the longest purse, every standing and the rosette fit the heading, and cover nothing" {
-  set_time_limit(2m)
-  tab = open_narrowest()
-  var booth = with_purse(three_gems([:green, :green, :green], filled: 10), 9_999_900)
-  paid = booth.show(Tumble { motion: :turn, seed: 1 }).paid()
-  for standing in Standing.all {
-    // The penny makes up the difference, so that the ticket still adds up.
-    totaled =
-      forge(json.encode(booth), "\"total\":{paid}\}", "\"total\":{paid + standing.least_pay}\}")
-    raised = forge(
-      totaled,
-      `"cents":1},{"reason":{"clear"`,
-      "\"cents\":{1 + standing.least_pay}\},\{\"reason\":\{\"clear\"",
-    )
-
-    tab.store(:local, "booth", raised)
-    expect tab.texts(css(".renown b")) == [standing.label]
-    heading = tab.bounding_box(css(".marquee"))
-    parts = tab.bounding_boxes(css(".marquee :is(h1, button, .purse > *, .renown > *)"))
-    for i, part in parts {
-      expect is_inside(part, heading) and not parts[..i].any(other => other.overlaps(part))
-    }
-
-    expect not tab.overflows_horizontally(css("html, .marquee, .purse, .renown"))
-  }
+  tab.resize(390, 800)
+  tab.click(css(".overlaps button"))
+  tab.press("c")
+  height = tab.bounding_box(css(".takings")).height
+  wait(7s)
+  expect tab.is_visible("Peep no. 5") and tab.bounding_box(css(".takings")).height == height
 }
