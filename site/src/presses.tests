@@ -97,7 +97,7 @@ test "a double click or tap on any dialog's way out does just what a single one 
   expect_double_to_be_single(tab, middle_of(tab, exit), hand)
 }
 
-test "so does one outside a dialog, whatever is behind it" {
+test "a double click or tap outside a dialog only closes it, whatever is behind it" {
   set_time_limit(2m)
   hand = each(Hand.mouse, Hand.finger)
   tab = open_booth(booth_for(:help))
@@ -152,7 +152,7 @@ test "after a dialog closes, keys and other places work at once, and that place 
   expect saved_booth(tab).peep_count == 2
 }
 
-test "a touch that's interrupted is no first half" {
+test "an interrupted touch doesn't count as the first half of a double tap" {
   tab = open_booth(booth_for(:help))
   tab.resize(2560, 1440)
   spot = middle_of(tab, "Sound")

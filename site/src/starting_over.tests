@@ -56,7 +56,7 @@ test "starting over takes back the pins, the commissions and the rosette" {
   expect tab.count(css(".rosette")) == 0
 }
 
-test "a tab that was left with its clockwork on doesn't pay into the new booth" {
+test "after starting over, a hidden tab's clockwork doesn't pay into the new booth" {
   forgotten = open_booth(booth_with(500))
   forgotten.click("Buy a clockwork crank for $2.00")
   forgotten.hide()

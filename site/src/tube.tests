@@ -17,7 +17,7 @@ test "a turn pays when it comes to rest, and the purse outlasts a reload" {
   expect purse(tab) == "{paid}¢"
 }
 
-test "pressing again in mid-turn earns nothing more" {
+test "pressing Turn or Nudge in mid-turn earns nothing more" {
   tab = open_booth(Booth())
   tab.click("Turn")
   tab.click("Turn")

@@ -24,7 +24,7 @@ test "a large purse shows whole on the smallest phone" {
   expect is_inside(tab.bounding_box(css(".purse strong", text: shown)), window)
 }
 
-test "so do Cobalt and the dearest slabs' prices" {
+test "Cobalt's name and the dearest slabs' prices show whole on the smallest phone" {
   tab = open_window(Booth(), 320, 568)
   tab.click("slab")
   for text in ["Cobalt", "$15.00", "$36.00", "$75.00"] {
@@ -99,7 +99,7 @@ test "every part of the counter fits a phone, a tablet and a laptop" {
   }
 }
 
-test "a full booth's numbers and figures fit a phone, a tablet and a laptop" {
+test "a full booth's ledger fits a phone, a tablet and a laptop" {
   set_time_limit(2m)
   var booth = full_booth(:twenty_four, 30)
   for id in [9, 12, 21] { booth.set_aside(id) }
@@ -140,7 +140,7 @@ test "the chamber covers neither the title nor a warning, and the purse stays in
   }
 }
 
-test "the picture is at least 260 pixels wide, and inside its panel, in any window" {
+test "the chamber's picture is at least 260 pixels wide, and inside its panel, in any window" {
   tab = open_booth(booth_with(0))
   for width in [320, 360, 720, 820, 1280] {
     tab.resize(width, 800)
@@ -149,7 +149,7 @@ test "the picture is at least 260 pixels wide, and inside its panel, in any wind
   }
 }
 
-test "on a phone the picture is above the ticket, and fits on the screen with Turn" {
+test "on a phone the chamber's picture is above the ticket, and fits on the screen with Turn" {
   (width, height) = each((320, 568), (360, 640), (390, 800))
   var booth = booth_with(200)
   booth.buy(:clockwork)
@@ -203,7 +203,7 @@ test "a laptop shows ten lines whole, with the chamber and Turn, and shrinks non
   expect tab.bounding_boxes(css(".ticket li")).all(line => line.height > 21.0)
 }
 
-test "so it does for every viewer, with a remark of two lines and the rosette" {
+test "a laptop shows ten lines whole for every viewer, with a long remark and the rosette" {
   set_time_limit(2m)
   var booth = ten_line_booth(filled: 10)
   _ = booth.show(Tumble { motion: :turn, seed: 1 })
@@ -246,7 +246,7 @@ test "a laptop shows the whole of the help, down to its buttons" {
   expect button.y + button.height <= help.y + help.height <= 800.0
 }
 
-test "on a phone, a page opens with its whole view in sight" {
+test "on a phone, an album's page opens with its whole view in sight" {
   tab = open_booth(grown_booth([:rose, :cobalt, :violet, :opal, :ruby], :eight, :arc, 20))
   tab.resize(360, 640)
   tab.click("Album")

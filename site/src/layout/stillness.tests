@@ -139,7 +139,7 @@ test "no peep moves any button of the shop or of Shards, in any window and at an
   }
 }
 
-test "nor does a peep rearrange a ledger that has been sorted" {
+test "a peep doesn't rearrange a ledger that has been sorted" {
   set_time_limit(2m)
   column = each("Shard", "Seen", "Mud", "Adds", "Earned")
   saves = run_of(busy_booth(), 4)
@@ -149,7 +149,7 @@ test "nor does a peep rearrange a ledger that has been sorted" {
   for save in saves[1..] { expect_no_move(tab, () => tab.store(:local, "booth", save)) }
 }
 
-test "nor does the peep that ends a warning, or one that takes the focus off the ticket" {
+test "the shop stays put as a peep ends a warning, or takes the focus off the ticket" {
   set_time_limit(2m)
   width = each(320, 820, 1280)
   tab = open_window(Booth(), width, 800)

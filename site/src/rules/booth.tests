@@ -312,7 +312,7 @@ test "whatever a player does, each ticket is the one that a plain model gives" (
   expect_tickets_to_match_model(steps)
 }
 
-test "so it is in a long game with a full chamber, between each pair of mirrors" {
+test "a long game with a full chamber has a plain model's tickets, between each pair of mirrors" {
   set_time_limit(2m)
   mirrors = each(Mirrors.all)
   var steps: List<Step> = [:buy(:mirrors(mirrors)), :buy(:lamp(Lamp.all[Int(mirrors) % 5]))]

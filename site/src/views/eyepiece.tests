@@ -115,7 +115,7 @@ test "a finger that has started sideways can go on winding the tube downward" {
   expect saved_booth(tab).peep_count == 1
 }
 
-test "a mouse can drag it downward from the start" {
+test "a mouse can drag the glass downward from the start" {
   tab = open_on_phone()
   tab.point_at(css(".barrel"), 185.0, 60.0)
   tab.pointer_down()

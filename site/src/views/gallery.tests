@@ -34,7 +34,7 @@ fn open_old_ruby() -> BrowserTab {
   tab
 }
 
-test "a page shows the view and the ticket as they were, whatever the chamber holds now" {
+test "an album's page shows its view and ticket as they were, whatever the chamber holds now" {
   tab = open_old_ruby()
   expect tab.texts(css("dialog .ticket li b")) == ["1¢", "42¢", "11¢"]
   picture = role(:img, "Peep 1 at full size")
@@ -56,7 +56,7 @@ test "a print is saved as a PNG" {
   expect print.body.be32(16) == 1600
 }
 
-test "opening a page, saving a print and closing it leave the saved game as it was" {
+test "opening an album's page, saving a print and closing it leave the saved game as it was" {
   set_time_limit(2m)
   tab = open_booth(grown_booth([:ruby], :six, :candle, 3))
   expect_no_save(tab, () => {
@@ -86,7 +86,7 @@ test "each thumbnail is of its own view" {
 }
 
 // A test can't read a text's color, but a style that reaches into the ticket shows in its sizes.
-test "a page's ticket is set just like the one that was handed over" {
+test "the ticket on an album's page is set just like the one that was handed over" {
   tab = open_old_ruby()
   expect sizes_in(tab, "dialog .ticket") == sizes_in(tab, ".takings .ticket")
 }

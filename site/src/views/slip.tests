@@ -31,7 +31,7 @@ test "a fee is paid on its own slip, counts only in the purse, and stays until t
   expect saved_booth(tab).purse == saved_booth(tab).takings + 30
 }
 
-test "the mirrors have to match too, and filling a commission stops the clockwork" {
+test "a commission needs the right mirrors, and filling it stops the clockwork" {
   tab = open_booth(three_gems([:green, :aqua, :amber], mirrors: :eight))
   turn(tab)
   expect ticket(tab) == "19¢"

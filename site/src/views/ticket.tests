@@ -71,7 +71,7 @@ test "a refund is listed, so that a ticket for nothing adds up too" {
   expect tab.texts(css(".total")) == ["Paid 0¢"] and purse(tab) == "1¢"
 }
 
-test "a ticket with every other kind of line lists them all" {
+test "a ticket lists its colors, overlaps, mirrors, lamp, mud and tips" {
   var booth = booth_of(
     [
       gem(0, :green, 0.0, 330.0), gem(11, :rose, 0.0, 480.0), gem(22, :ruby, -60.0, 830.0),
@@ -114,7 +114,7 @@ test "the line for overlaps opens to its blends, even once their glass has been 
   })
 }
 
-test "a line that's left open shows the next ticket's own blends" {
+test "a line for overlaps that's left open shows the next ticket's own blends" {
   tab = open_booth(three_gems([:green, :rose, :ruby], lamp: :arc, spacing: 100.0))
   turn(tab)
   for button in ["Overlaps 3 blends", "Shards", "Set aside Ruby gem no. 3"] { tab.click(button) }
@@ -150,7 +150,7 @@ test "the change counts in the purse and the album, but not in the fee or the le
   expect tab.texts(css("tbody tr > :nth-child(5)")).sum(cents_in) == 12
 }
 
-test "a repeat is rounded up too, whether or not its viewer tips" {
+test "the jar rounds up a repeat, whether or not its viewer tips" {
   (viewer, change) = each((Viewer.sailor, "2¢"), (Viewer.mayor, "4¢"))
   tab = open_booth(with_jar(three_gems(bottle_colors, mirrors: :eight)))
   turn(tab)
