@@ -14,19 +14,38 @@ fn press_twice(tab: BrowserTab, spot: Point, hand: Hand, gap: Duration) {
   press_at(tab, spot, hand)
 }
 
-test "closing an album's page with a double click over the glass doesn't turn the tube" {
-  set_time_limit(2m)
-  tab = open_booth(grown_booth([:rose, :lemon], :six, :candle, 1))
-  tab.resize(1440, 900)
+// Opens the album's one page, and returns a spot just above it where the glass shows behind.
+fn open_page_over_glass(tab: BrowserTab) -> Point {
   for button in ["Album", css(".gallery li button")] { tab.click(button) }
   wait(1s)
   spot = Point { x: middle_of(tab, css(".barrel")).x, y: tab.bounding_box(css("dialog")).y - 10.0 }
   expect spot.y > tab.bounding_box(css(".barrel")).y
+  spot
+}
+
+test "closing an album's page with a double click over the glass doesn't turn the tube" {
+  set_time_limit(2m)
+  tab = open_booth(grown_booth([:rose, :lemon], :six, :candle, 1))
+  tab.resize(1440, 900)
+  spot = open_page_over_glass(tab)
   expect_no_save(tab, () => press_twice(tab, spot, :mouse, 150ms))
   expect tab.count(css("dialog")) == 0
   press_at(tab, spot, :mouse)
   wait(2s)
   expect tab.is_visible("Peep no. 2")
+}
+
+test "a click 35 pixels from the one that closed a dialog is dropped, and one at 45 isn't" {
+  set_time_limit(2m)
+  (pixels, peeps) = each((35.0, 1), (45.0, 2))
+  tab = open_booth(booth_for(:album_page))
+  tab.resize(1440, 900)
+  spot = open_page_over_glass(tab)
+  press_at(tab, spot, :mouse)
+  wait(300ms)
+  press_at(tab, spot + Point { x: pixels }, :mouse)
+  wait(3s)
+  expect tab.count(css("dialog")) == 0 and saved_booth(tab).peep_count == peeps
 }
 
 test "a double click on Pack up the booth leaves it new" {

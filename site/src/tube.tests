@@ -1,5 +1,6 @@
 // When a turn is paid for. The ways to start one by hand are in views/eyepiece.tests.
-import test_tabs { wait }
+import test_tabs { css, wait }
+import ./booths { three_gems }
 import ./helpers { open_booth, purse, saved_booth }
 import ./rules/booth { Booth }
 
@@ -33,4 +34,14 @@ test "a reload in mid-turn leaves the booth as it was" {
   tab.reload()
   wait(2s)
   expect saved_booth(tab) == Booth()
+}
+
+test "mirrors that are fitted in mid-turn are the ones that the viewer pays for" {
+  tab = open_booth(three_gems([:green, :aqua, :amber]))
+  tab.click("Turn")
+  wait(600ms)
+  tab.click("Fit 8 reflections")
+  wait(2s)
+  expect tab.texts(css(".total")) == ["Paid 19¢"] and purse(tab) == "19¢"
+  expect tab.count(css(".slip")) == 0
 }

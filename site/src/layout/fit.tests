@@ -111,6 +111,15 @@ test "a full booth's ledger fits a phone, a tablet and a laptop" {
   }
 }
 
+test "the ledger has its Seen column from 433 pixels wide" {
+  (width, headings) = each((433, "Shard Seen Mud Adds Earned"), (432, "Shard Mud Adds Earned"))
+  tab = open_window(Booth(), width, 800)
+  tab.click("Shards")
+  expect tab.texts(css("th button")).join(" ") == headings
+  expect tab.texts(css("tbody tr"))[0]
+    == "Green slab no. 1 {if width == 433 { "– –" } else { "–" }} new 0¢"
+}
+
 test "on a phone, twelve badges fit in one row, and each number is clear of all the rest" {
   tab = open_booth(grown_booth([], :twenty_four, :candle, 12))
   tab.resize(360, 640)

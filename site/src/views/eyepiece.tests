@@ -1,5 +1,5 @@
 import test_tabs { BrowserTab, TestColor, css, role, wait }
-import ../helpers { drag_across, open_booth, saved_booth }
+import ../helpers { drag_across, expect_no_save, open_booth, saved_booth }
 import ../rules/booth { Booth }
 import ../rules/point { Point }
 
@@ -16,6 +16,11 @@ test "a click on the glass turns the tube" {
   tab.click(css(".barrel"))
   wait(2s)
   expect saved_booth(tab).peep_count == 1
+}
+
+test "a right click on the glass doesn't turn the tube" {
+  tab = open_booth(Booth())
+  expect_no_save(tab, () => tab.right_click(css(".barrel")))
 }
 
 test "a drag holds the turn where the hand stops, and it pays once it's let go" {

@@ -1,5 +1,6 @@
 import json
 import test_tabs { BrowserTab, TestColor, css, role, wait }
+import ../booths { three_gems }
 import ../helpers { color_in_chamber, open_booth, purse, saved_booth, turn }
 import ../rules/booth { Booth, booth_of, booth_with }
 import ../rules/point { Point }
@@ -55,6 +56,20 @@ test "a sorted ledger shows a peep's figures in the old order, until it's sorted
   // The order goes from rising to falling, to none, and then to rising again.
   for _ in 0..3 { tab.click(role(:button, "Earned")) }
   expect tab.texts(earned) == figures.reversed()
+}
+
+test "a sorted ledger catches up when a shard leaves or enters the chamber" {
+  tab = open_booth(three_gems([:ruby, :green, :rose], lamp: :arc))
+  (names, earned) = (css("tbody .name"), css("tbody tr > :nth-child(5)"))
+  for button in ["Shards", role(:button, "Earned")] { tab.click(button) }
+  turn(tab)
+  expect tab.texts(css(".total")) == ["Paid $1.64"]
+  expect tab.texts(names) == ["Ruby gem no. 1", "Green gem no. 2", "Rose gem no. 3"]
+  expect tab.texts(earned) == ["$1.35", "7¢", "21¢"]
+  tab.click("Set aside Rose gem no. 3")
+  expect tab.texts(names) == ["Green gem no. 2", "Ruby gem no. 1"]
+  tab.click("Put back Rose gem no. 3")
+  expect tab.texts(names) == ["Green gem no. 2", "Rose gem no. 3", "Ruby gem no. 1"]
 }
 
 test "setting the culprit aside clears the mud, and it can be put back or sold" {

@@ -119,3 +119,15 @@ test "each tile gives the figures that the rules go by" {
   expect tab.texts(css(".mirrors .tile"))[4] == "16×22.5° +300% $50.00"
   expect tab.texts(css(".lamps .tile"))[3] == "Limelight Depth 9 +70% $28.00"
 }
+
+test "the bar at the foot of a tile shows how much of its price is in the purse" {
+  tab = open_booth(booth_with(30))
+  for (color, percent) in [("Green", 100.0), ("Lemon", 50.0), ("Rose", 18.0), ("Ruby", 0.0)] {
+    tile = ".glass [aria-label^='Buy {color}']"
+
+    // The bar lies inside the tile's border, which is a pixel wide.
+    whole = tab.bounding_box(css(tile)).width - 2.0
+    bar = tab.bounding_boxes(css("{tile} .saved-up")).first()?.width else 0.0
+    expect (bar / whole * 100.0).round() == percent
+  }
+}

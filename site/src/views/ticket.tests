@@ -2,8 +2,9 @@ import json
 import test_tabs { BrowserTab, css, open_tab, role, wait }
 import ../booths { full_booth, grown_booth, three_gems }
 import ../helpers { expect_no_save, open_booth, purse, saved_booth, turn }
-import ../rules/booth { Booth, booth_of, with_jar, with_viewer }
-import ../rules/glass { Color }
+import ../rules/booth { Booth, booth_of, pinned_booth, with_jar, with_viewer }
+import ../rules/glass { Color, Glass, Piece }
+import ../rules/point { Point }
 import ../rules/samples { gem }
 import ../rules/tumble { Tumble }
 import ../rules/viewer { Viewer }
@@ -69,6 +70,31 @@ test "a refund is listed, so that a ticket for nothing adds up too" {
   tab = open_booth(booth)
   expect tab.texts(css(".ticket li")) == ["A penny a peep 1¢", "Nothing again penny back −1¢"]
   expect tab.texts(css(".total")) == ["Paid 0¢"] and purse(tab) == "1¢"
+}
+
+test "thin glass between the grid's spots earns just the penny, and then loses that" {
+  sliver = Piece {
+    id: 1,
+    glass: Glass { color: :ruby, cut: :sliver },
+    at: Point { x: 122.0, y: 376.0 },
+    angle: 1.71,
+  }
+
+  tab = open_booth(pinned_booth([sliver], mirrors: :twenty_four))
+  expect tab.texts(css(".chamber p"))[0] == "0 of 1 in the wedge"
+  turn(tab)
+  expect tab.texts(css(".ticket q, .total")) == ["A penny, for that?", "Paid 1¢"]
+  turn(tab)
+  expect tab.texts(css(".ticket q, .total"))
+    == ["Nothing, again? I'll have my penny back.", "Paid 0¢"]
+}
+
+test "two gems that lie exactly on one another pay as a blend, and the shop's first color leads" {
+  tab = open_booth(pinned_booth([gem(1, :amber, 0.0, 600.0), gem(12, :green, 0.0, 600.0)]))
+  turn(tab)
+  expect tab.texts(css(".ticket li, .total"))
+    == ["A penny a peep 1¢", "Overlaps 1 blend 3¢", "Fresh pattern +25% 1¢", "Paid 5¢"]
+  expect tab.count(role(:img, "no heart, green middle, no rim, 6 reflections")) == 1
 }
 
 test "a ticket lists its colors, overlaps, mirrors, lamp, mud and tips" {
