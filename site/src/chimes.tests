@@ -1,7 +1,7 @@
 import test_tabs { role }
 import ./helpers { open_booth }
 import ./rules/booth { Booth }
-import ./rules/receipt { charge }
+import ./rules/receipt { ticket_before_change }
 import ./rules/samples { gem, scene_of }
 
 test "a view plays its clear colors in order, and then its mud" {
@@ -10,7 +10,7 @@ test "a view plays its clear colors in order, and then its mud" {
     gem(13, :violet, 0.0, 500.0),
   ])
 
-  expect tune(charge(scene.sight(), :green, 0)) == [392.0, 1174.66, thud]
+  expect tune(ticket_before_change(scene.sight(), :green, 0)) == [392.0, 1174.66, thud]
 }
 
 test "the sound stays off once it's been turned off" with test_tabs {

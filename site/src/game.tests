@@ -2,10 +2,10 @@
 import test_tabs { css, role, wait }
 import ./helpers { drag_across, expect_no_save, open_booth, saved_booth }
 import ./keys
-import ./rules/booth { booth_with }
+import ./rules/booth { booth_with, with_jar }
 import ./rules/credit { credit_shards }
 import ./rules/pattern { pattern_of }
-import ./rules/receipt { charge, door_price }
+import ./rules/receipt { whole_ticket }
 import ./rules/tumble { Tumble }
 
 with test_tabs
@@ -26,7 +26,7 @@ type Start = turn_button | nudge_button | turn_key | nudge_key | click | drag | 
 test "however a peep is started, it saves just what the rules give for it" {
   set_time_limit(2m)
   start = each(Start.all)
-  before = booth_with_much_to_lose()
+  before = each(booth_with_much_to_lose(), with_jar(booth_with_much_to_lose()))
   tab = open_booth(before)
   match start {
     :turn_button => tab.click("Turn")
@@ -54,7 +54,7 @@ fn expect_one_peep_apart(before: Booth, after: Booth) {
   expect peep.number == after.peep_count == before.peep_count + 1
   expect peep.scene == after.scene() and peep.pattern == pattern_of(sight)
   expect peep.viewer == before.next_viewer and after.next_viewer != peep.viewer
-  expect peep.receipt == charge(sight, peep.viewer.favorite, times_seen)
+  expect peep.receipt == whole_ticket(sight, peep.viewer.favorite, times_seen, before.has_jar)
   var orders = copy before.orders
   fees = orders.fill(peep)
   expect after.purse - before.purse - fees == after.takings - before.takings == peep.paid()
@@ -66,7 +66,7 @@ fn expect_one_peep_apart(before: Booth, after: Booth) {
   expect after.has_jar == before.has_jar
 
   ids = before.shards.map(shard => shard.piece.id)
-  credits = credit_shards(sight, ids, max(peep.paid() - door_price, 0))
+  credits = credit_shards(sight, ids, max(peep.paid() - 1 - peep.receipt.change(), 0))
   var shards = copy before.shards
   for i, edit shard in shards {
     (shard.piece.at, shard.piece.angle) = (after.shards[i].piece.at, after.shards[i].piece.angle)

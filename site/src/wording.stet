@@ -2,7 +2,7 @@
 import ./rules/album { Peep }
 import ./rules/commission { Commission }
 import ./rules/glass { Color, Glass }
-import ./rules/receipt { Reason }
+import ./rules/receipt { Reason, favorite_tip_percent, fresh_tip_percent }
 
 // The number tells twins apart.
 pub fn full_name(id: Int, glass: Glass) -> Text { "{glass.label()} no. {id}" }
@@ -16,8 +16,8 @@ pub fn describe(reason: Reason) -> (Text, Text) {
     :mirrors(mirrors) => ("{mirrors.sectors} reflections", "+{mirrors.bonus_percent}%")
     :lamp(lamp) => (lamp.label, "+{lamp.bonus_percent}%")
     :mud(percent) => ("Mud", "−{percent}%")
-    :favorite(color) => ("Loves {color.name}", "+25%")
-    :fresh => ("Fresh pattern", "+25%")
+    :favorite(color) => ("Loves {color.name}", "+{favorite_tip_percent}%")
+    :fresh => ("Fresh pattern", "+{fresh_tip_percent}%")
     :repeat(times) => ("Seen lately", "pays 1/{times + 1}")
     :refund => ("Nothing again", "penny back")
     :change => ("Keep the change", "")

@@ -1,5 +1,5 @@
 import ./pattern { pattern_of }
-import ./receipt { charge }
+import ./receipt { ticket_before_change }
 import ./samples { scene_of }
 import ./sight { Layer, Patch, Sight }
 
@@ -12,7 +12,7 @@ fn ruby_peep(number: Int, ruby_area: u8) -> Peep {
     viewer: :farmer,
     scene: scene_of([]),
     pattern: pattern_of(sight),
-    receipt: charge(sight, :green, 0),
+    receipt: ticket_before_change(sight, :green, 0),
   }
 }
 

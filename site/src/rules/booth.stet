@@ -7,7 +7,7 @@ import ./glass { Color, Cut, Glass, Piece }
 import ./optics { Lamp, Mirrors }
 import ./pattern { Memory, latest, pattern_of }
 import ./point { Point }
-import ./receipt { door_price, settle }
+import ./receipt { whole_ticket }
 import ./sight { Scene, Sight }
 import ./standing { Standing }
 import ./tumble { Tumble }
@@ -47,6 +47,8 @@ pub type Booth {
   pub readonly orders: OrderBook = OrderBook(),
   pub readonly last_peep: Peep? = none,
   pub readonly peep_count: Size = 0,
+
+  // The total of every ticket so far, with its penny and its change. Fees aren't takings.
   pub readonly takings: Size = 0,
   next_id: Int,
 }
@@ -185,7 +187,7 @@ pub fn Booth.show(edit self, tumble: Tumble) -> Peep {
 
   // The crowd's memory decides whether it's a repeat, and then takes it in.
   claim result.pattern == pattern_of(result.scene.sight())
-  claim result.receipt == settle(
+  claim result.receipt == whole_ticket(
     result.scene.sight(),
     (old @next_viewer).favorite,
     (old @memory.patterns).count(seen => seen == result.pattern),
@@ -238,11 +240,10 @@ pub fn Booth.show(edit self, tumble: Tumble) -> Peep {
   scene = @scene()
   sight = scene.sight()
   pattern = pattern_of(sight)
-  receipt = settle(sight, @next_viewer.favorite, @memory.times_seen(pattern), @has_jar)
+  receipt = whole_ticket(sight, @next_viewer.favorite, @memory.times_seen(pattern), @has_jar)
   peep = Peep { number: @peep_count + 1, viewer: @next_viewer, scene, pattern, receipt }
 
-  // No shard earned the penny or the change.
-  record_credits(edit @shards, sight, max(peep.paid() - door_price - receipt.change(), 0))
+  record_credits(edit @shards, sight, receipt.earned_by_glass())
   fees = @orders.fill(peep)
   @purse += peep.paid() + fees
   @takings += peep.paid()
@@ -255,14 +256,14 @@ pub fn Booth.show(edit self, tumble: Tumble) -> Peep {
 }
 
 // A shard in the drawer isn't on trial, so its record stays as it is.
-fn record_credits(edit shards: List<Shard>, sight: Sight, takings: Size) {
+fn record_credits(edit shards: List<Shard>, sight: Sight, earned_by_glass: Size) {
   claim differ_only_in_records(shards, old shards)
   claim identical(in_chamber(shards), in_chamber(old shards))
   claim every i, shard in old shards {
     if not sight.shows(shard.piece.id) { shards[i].record.earned == shard.record.earned }
   }
 
-  credits = credit_shards(sight, shards.map(shard => shard.piece.id), takings)
+  credits = credit_shards(sight, shards.map(shard => shard.piece.id), earned_by_glass)
   for i, edit shard in shards {
     if shard.is_in_chamber { shard.record.add(credits[i]) }
   }

@@ -1,6 +1,6 @@
 // The record of what each shard has done for the booth.
 import json { Json }
-import ./receipt { appraise_glass }
+import ./receipt { lines_for_glass }
 import ./sight { Sight, tint }
 
 // A shard is judged on this many of its latest peeps, since the rest of the chamber keeps changing.
@@ -11,8 +11,8 @@ pub const recent_peeps = 30
 pub data Credit { share: Size, gain: Int, bright_area: Size, mud_area: Size }
 pub Credit is Json
 
-// Divides `takings` among the shards that have these ids, by how brightly each one showed.
-pub fn credit_shards(sight: Sight, ids: [Int], takings: Size) -> List<Credit> {
+// Divides `earned_by_glass` among the shards that have these ids, by how brightly each one showed.
+pub fn credit_shards(sight: Sight, ids: [Int], earned_by_glass: Size) -> List<Credit> {
   claim result.size == ids.size
 
   // Glass that isn't seen is credited with nothing.
@@ -29,11 +29,11 @@ pub fn credit_shards(sight: Sight, ids: [Int], takings: Size) -> List<Credit> {
     }
   }
 
-  shares = divide(takings, ids.map(id => merit(sight, id)))
-  worth = appraise_glass(sight).total
+  shares = divide(earned_by_glass, ids.map(id => merit(sight, id)))
+  worth = lines_for_glass(sight).total
   List.filled_by(ids.size, i => Credit {
     share: shares[i],
-    gain: worth - appraise_glass(sight.without(ids[i])).total,
+    gain: worth - lines_for_glass(sight.without(ids[i])).total,
     bright_area: area_of(sight, ids[i], is_mud: false),
     mud_area: area_of(sight, ids[i], is_mud: true),
   })

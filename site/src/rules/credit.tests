@@ -1,6 +1,6 @@
 import ./glass { Color }
 import ./optics { Lamp, Mirrors }
-import ./receipt { charge }
+import ./receipt { ticket_before_change }
 import ./samples { Scattered, scatter, scene_of }
 import ./sight { Layer, Patch }
 
@@ -33,9 +33,9 @@ test "every cent beyond the penny at the door is credited to a shard" (
 ) {
   pieces = scatter(shards)
   sight = scene_of(pieces, mirrors: mirrors, lamp: lamp).sight()
-  takings = charge(sight, favorite, 0).total - 1
-  credits = credit_shards(sight, pieces.map(piece => piece.id), takings)
-  expect credits.sum(credit => credit.share) == takings
+  earned_by_glass = ticket_before_change(sight, favorite, 0).total - 1
+  credits = credit_shards(sight, pieces.map(piece => piece.id), earned_by_glass)
+  expect credits.sum(credit => credit.share) == earned_by_glass
 }
 
 test "a record keeps all that was earned, and averages the last thirty peeps" {

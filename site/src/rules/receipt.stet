@@ -1,11 +1,18 @@
-// What a viewer pays for a sight, and why.
+// What a viewer pays for a sight, and why. Each of these adds its lines to the one before it:
+// - `lines_for_colors` has the clear colors and the overlaps.
+// - `lines_for_glass` adds the mirrors, the lamp and the mud.
+// - `lines_for_viewer` adds the tip for a favorite color.
+// - `ticket_before_change` adds the penny, and the tip for a fresh pattern or the cut for a repeat.
+// - `whole_ticket` adds the change that's left in the tip jar. It's what the viewer pays.
 import json { Json }
 import ./glass { Color }
 import ./optics { Lamp, Mirrors }
 import ./sight { Sight, Tint }
 
-pub const door_price = 1
+const door_price = 1
 const nickel = 5
+pub const favorite_tip_percent = 25
+pub const fresh_tip_percent = 25
 
 // A color earns its appeal in cents when it fills the square of this many spots.
 const full_side = 14
@@ -40,6 +47,9 @@ pub fn Receipt.change(self) -> Int {
   @lines.filter(line => line.reason is :change).sum(line => line.cents)
 }
 
+// The part that the shards share. None of them earned the penny or the change.
+pub fn Receipt.earned_by_glass(self) -> Size { max(@total - door_price - @change(), 0) }
+
 // A reason that's worth nothing isn't listed.
 fn Receipt.add(edit self, reason: Reason, cents: Int) {
   claim @total == old @total + cents
@@ -49,19 +59,19 @@ fn Receipt.add(edit self, reason: Reason, cents: Int) {
   @total += cents
 }
 
-// `repeats` is how often the crowd has seen this pattern lately.
-pub fn charge(sight: Sight, favorite: Color, repeats: Size) -> Receipt {
+// The ticket at a booth with no jar. `repeats` is how often the crowd has seen this pattern lately.
+pub fn ticket_before_change(sight: Sight, favorite: Color, repeats: Size) -> Receipt {
   // The booth never pays anyone to look.
   claim result.total >= 0
-  claim result.total == payment(appraise(sight, favorite).total, repeats)
+  claim result.total == payment(lines_for_viewer(sight, favorite).total, repeats)
   claim result.is_repeat() == (repeats > 0)
 
-  glass = appraise(sight, favorite)
+  glass = lines_for_viewer(sight, favorite)
   worth = glass.total
   door = Line { reason: :door, cents: door_price }
   var receipt = Receipt { lines: [door] + glass.lines, total: door_price + worth }
   if repeats == 0 {
-    receipt.add(:fresh, worth.ceil_div(4))
+    receipt.add(:fresh, percent_of(worth, fresh_tip_percent))
   } else if worth > 0 {
     receipt.add(:repeat(repeats), worth / (repeats + 1) - worth)
   } else {
@@ -79,8 +89,8 @@ spec fn payment(worth: Int, repeats: Int) -> Int {
 }
 
 // The whole ticket, with any change that the viewer leaves in the tip jar.
-pub fn settle(sight: Sight, favorite: Color, repeats: Size, has_jar: Bool) -> Receipt {
-  spec plain = charge(sight, favorite, repeats)
+pub fn whole_ticket(sight: Sight, favorite: Color, repeats: Size, has_jar: Bool) -> Receipt {
+  spec plain = ticket_before_change(sight, favorite, repeats)
   claim if not has_jar { identical(result, plain) }
 
   // The jar never takes anything off a ticket, and never adds more than 4¢.
@@ -98,11 +108,11 @@ pub fn settle(sight: Sight, favorite: Color, repeats: Size, has_jar: Bool) -> Re
   // It rounds up every ticket but a repeat that would then pay as much as someone would have fresh.
   claim if has_jar and result.total != rounded_up(plain.total) {
     result.total == plain.total and repeats > 0 and any other: Color {
-      rounded_up(plain.total) >= rounded_up(charge(sight, other, 0).total)
+      rounded_up(plain.total) >= rounded_up(ticket_before_change(sight, other, 0).total)
     }
   }
 
-  var receipt = charge(sight, favorite, repeats)
+  var receipt = ticket_before_change(sight, favorite, repeats)
   if not has_jar { return receipt }
 
   // Repeat views earn less, and rounding this one up would make it pay as much as a fresh one.
@@ -116,28 +126,11 @@ spec fn rounded_up(cents: Int) -> Int { (cents + 4) / 5 * 5 }
 
 // Whether some viewer would pay no more than a nickel to see this fresh.
 fn is_nickel_view(sight: Sight) -> Bool {
-  Color.all.any(favorite => charge(sight, favorite, 0).total <= nickel)
+  Color.all.any(favorite => ticket_before_change(sight, favorite, 0).total <= nickel)
 }
 
-pub proof fn repeats_earn_less(
-  sight: Sight,
-  favorite: Color,
-  repeats: Size,
-  more: Size,
-  has_jar: Bool,
-) {
-  require 0 < repeats <= more
-  claim if settle(sight, favorite, repeats, has_jar) returns again {
-    if settle(sight, favorite, 0, has_jar) returns first { again.total < first.total }
-  }
-
-  claim if settle(sight, favorite, repeats, has_jar) returns again {
-    if settle(sight, favorite, more, has_jar) returns later { later.total <= again.total }
-  }
-}
-
-// Nor does a tip make up for it, if the repeat's viewer is fonder of the view than the first was,
-// or if the jar has been bought in between.
+// Repeat views earn less. No tip makes up for it, even if the repeat's viewer is fonder of the view
+// than the first was, or the jar has been bought in between.
 pub proof fn no_viewer_pays_as_much_for_a_repeat(
   sight: Sight,
   first_favorite: Color,
@@ -147,36 +140,50 @@ pub proof fn no_viewer_pays_as_much_for_a_repeat(
   has_jar: Bool,
 ) {
   require repeats > 0
-  claim if settle(sight, favorite, repeats, has_jar) returns again {
-    if settle(sight, first_favorite, 0, had_jar) returns first { again.total < first.total }
+  claim if whole_ticket(sight, favorite, repeats, has_jar) returns again {
+    if whole_ticket(sight, first_favorite, 0, had_jar) returns first { again.total < first.total }
+  }
+}
+
+// Seeing a view more often never makes a viewer pay more for it.
+pub proof fn later_repeats_earn_no_more(
+  sight: Sight,
+  favorite: Color,
+  repeats: Size,
+  more: Size,
+  has_jar: Bool,
+) {
+  require 0 < repeats <= more
+  claim if whole_ticket(sight, favorite, repeats, has_jar) returns again {
+    if whole_ticket(sight, favorite, more, has_jar) returns later { later.total <= again.total }
   }
 }
 
 // The lines for the glass as this viewer sees it. Each percentage applies to the lines above it.
-fn appraise(sight: Sight, favorite: Color) -> Receipt {
+fn lines_for_viewer(sight: Sight, favorite: Color) -> Receipt {
   claim result.total >= 0 and not result.is_repeat()
 
-  var receipt = appraise_glass(sight)
+  var receipt = lines_for_glass(sight)
   if sight.areas().has(:clear(favorite)) {
-    receipt.add(:favorite(favorite), receipt.total.ceil_div(4))
+    receipt.add(:favorite(favorite), percent_of(receipt.total, favorite_tip_percent))
   }
 
   receipt
 }
 
 // The same, for a viewer who has no favorite.
-pub fn appraise_glass(sight: Sight) -> Receipt {
+pub fn lines_for_glass(sight: Sight) -> Receipt {
   claim result.total >= 0 and not result.is_repeat()
 
-  var receipt = appraise_colors(sight.areas())
-  receipt.add(:mirrors(sight.mirrors), (receipt.total * sight.mirrors.bonus_percent).ceil_div(100))
-  receipt.add(:lamp(sight.lamp), (receipt.total * sight.lamp.bonus_percent).ceil_div(100))
+  var receipt = lines_for_colors(sight.areas())
+  receipt.add(:mirrors(sight.mirrors), percent_of(receipt.total, sight.mirrors.bonus_percent))
+  receipt.add(:lamp(sight.lamp), percent_of(receipt.total, sight.lamp.bonus_percent))
   muddied = sight.mud_percent()
   receipt.add(:mud(muddied), -(receipt.total * muddied / 100))
   receipt
 }
 
-fn appraise_colors(areas: Map<Tint, Size>) -> Receipt {
+fn lines_for_colors(areas: Map<Tint, Size>) -> Receipt {
   claim result.total >= 0 and not result.is_repeat()
   claim every line in result.lines {
     if line.reason is :overlaps(count) {
@@ -195,6 +202,9 @@ fn appraise_colors(areas: Map<Tint, Size>) -> Receipt {
   receipt.add(:overlaps(blends.size), cents_for(blends))
   receipt
 }
+
+// A bonus or a tip is rounded up.
+fn percent_of(cents: Int, percent: Int) -> Int { (cents * percent).ceil_div(100) }
 
 pub data Blend { colors: List<Color>, cents: Size }
 

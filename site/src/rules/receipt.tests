@@ -23,7 +23,7 @@ fn busy_sight() -> Sight {
 }
 
 test "a busy view is charged as it would be by hand" {
-  receipt = charge(busy_sight(), :cobalt, 0)
+  receipt = ticket_before_change(busy_sight(), :cobalt, 0)
   expect listed(receipt) == [
     (:door, 1),
     (:clear(:cobalt), 6),      // 11 × 7/14, rounded up
@@ -40,23 +40,23 @@ test "a busy view is charged as it would be by hand" {
 }
 
 test "a favorite that only shows in a blend earns no tip" {
-  expect charge(busy_sight(), :green, 0).total == 1 + 118 + 30
+  expect ticket_before_change(busy_sight(), :green, 0).total == 1 + 118 + 30
 }
 
 test "a repeat earns a half, and then a third" {
-  expect listed(charge(busy_sight(), :cobalt, 1)).last() == some((:repeat(1), -74))
-  expect charge(busy_sight(), :cobalt, 2).total == 1 + 49
+  expect listed(ticket_before_change(busy_sight(), :cobalt, 1)).last() == some((:repeat(1), -74))
+  expect ticket_before_change(busy_sight(), :cobalt, 2).total == 1 + 49
 }
 
 test "an empty wedge earns the penny, and a second one has to give it back" {
   empty = scene_of([gem(0, :ruby, 600.0, 300.0)], mirrors: :twelve, lamp: :arc).sight()
-  expect listed(charge(empty, :ruby, 0)) == [(:door, 1)]
-  expect listed(charge(empty, :ruby, 1)) == [(:door, 1), (:refund, -1)]
+  expect listed(ticket_before_change(empty, :ruby, 0)) == [(:door, 1)]
+  expect listed(ticket_before_change(empty, :ruby, 1)) == [(:door, 1), (:refund, -1)]
 }
 
 test "ruby and opal earn nothing where they lie on one another" {
   heaped = scene_of([gem(0, :ruby, 0.0, 600.0), gem(11, :opal, 0.0, 600.0)])
-  expect charge(heaped.sight(), :ruby, 0).total == 1
+  expect ticket_before_change(heaped.sight(), :ruby, 0).total == 1
 }
 
 test "a shard outside the wedge changes no line" (
@@ -68,7 +68,8 @@ test "a shard outside the wedge changes no line" (
   pieces = scatter(shards)
   with_hidden = scene_of([gem(99, color, 500.0, 400.0)] + pieces, mirrors: mirrors, lamp: lamp)
   without = scene_of(pieces, mirrors: mirrors, lamp: lamp)
-  expect charge(with_hidden.sight(), color, 0) == charge(without.sight(), color, 0)
+  expect ticket_before_change(with_hidden.sight(), color, 0)
+    == ticket_before_change(without.sight(), color, 0)
 }
 
 test "the blends are those that a plain model finds, and add up to the line for overlaps" (
@@ -80,16 +81,19 @@ test "the blends are those that a plain model finds, and add up to the line for 
   (blends, expected) = (blends_in(scene.sight()), model.blends_for(model.survey(scene)))
   expect blends.size == expected.size
   expect expected.all(((colors, cents)) => blends.has(Blend { colors, cents }))
-  line = charge(scene.sight(), :green, 0).lines.first_where(line => line.reason is :overlaps(_))
+  line = ticket_before_change(scene.sight(), :green, 0).lines
+    .first_where(line => line.reason is :overlaps(_))
   expect (line?.cents else 0) == blends.sum(blend => blend.cents)
 }
 
 test "the change is a ticket's last line, and a round ticket has none" {
-  expect listed(settle(busy_sight(), :cobalt, 0, true))
-    == listed(charge(busy_sight(), :cobalt, 0)) + [(Reason.change, 4)]
-  expect settle(busy_sight(), :cobalt, 0, true).total == 190
-  expect settle(busy_sight(), :cobalt, 2, true) == charge(busy_sight(), :cobalt, 2)
-  expect settle(busy_sight(), :cobalt, 0, false) == charge(busy_sight(), :cobalt, 0)
+  expect listed(whole_ticket(busy_sight(), :cobalt, 0, true))
+    == listed(ticket_before_change(busy_sight(), :cobalt, 0)) + [(Reason.change, 4)]
+  expect whole_ticket(busy_sight(), :cobalt, 0, true).total == 190
+  expect whole_ticket(busy_sight(), :cobalt, 2, true)
+    == ticket_before_change(busy_sight(), :cobalt, 2)
+  expect whole_ticket(busy_sight(), :cobalt, 0, false)
+    == ticket_before_change(busy_sight(), :cobalt, 0)
 }
 
 // Green glass that's worth just this much.
@@ -109,20 +113,21 @@ test "a repeat is rounded up unless it would then pay as much as a fresh view" {
   )
 
   peeps = [(Color.ruby, 0), (Color.ruby, 1), (Color.green, 0), (Color.green, 1)]
-  expect peeps.map(peep => settle(green_worth(worth), peep.0, peep.1, true).total) == paid
+  expect peeps.map(peep => whole_ticket(green_worth(worth), peep.0, peep.1, true).total) == paid
 }
 
 test "a poor view's repeat is rounded up if every viewer would have tipped for it fresh" {
   specks = Color.all.map(color => patch([color], 1))
   sight = Sight { patches: specks + [patch([:ruby, :opal], 50)], mirrors: :six, lamp: :candle }
-  expect appraise_glass(sight).total == 3
-  expect settle(sight, :green, 0, true).total == 10 and settle(sight, :green, 1, true).total == 5
+  expect lines_for_glass(sight).total == 3
+  expect whole_ticket(sight, :green, 0, true).total == 10
+    and whole_ticket(sight, :green, 1, true).total == 5
 }
 
 test "an empty wedge's penny is rounded up, but a refund leaves nothing to round" {
   empty = scene_of([]).sight()
-  expect listed(settle(empty, :ruby, 0, true)) == [(:door, 1), (:change, 4)]
-  expect listed(settle(empty, :ruby, 1, true)) == [(:door, 1), (:refund, -1)]
+  expect listed(whole_ticket(empty, :ruby, 0, true)) == [(:door, 1), (:change, 4)]
+  expect listed(whole_ticket(empty, :ruby, 1, true)) == [(:door, 1), (:refund, -1)]
 }
 
 test "with a jar, a ticket is the one that a plain model gives" (
@@ -133,7 +138,7 @@ test "with a jar, a ticket is the one that a plain model gives" (
   scene = scene_of(scatter(shards), mirrors: mirrors)
   (sight, covered) = (scene.sight(), model.survey(scene))
   for repeats in [0, 1, 12] {
-    expect settle(sight, favorite, repeats, true).lines
+    expect whole_ticket(sight, favorite, repeats, true).lines
       == model.jar_ticket_for(scene, covered, favorite, repeats)
   }
 }

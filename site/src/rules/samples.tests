@@ -5,7 +5,7 @@ import ./glass { Color, Cut, Glass, Piece }
 import ./optics { Lamp, Mirrors }
 import ./pattern { Pattern }
 import ./point { Point }
-import ./receipt { charge }
+import ./receipt { ticket_before_change }
 import ./sight { Scene }
 
 pub fn gem(id: Int, color: Color, x: F64, y: F64) -> Piece {
@@ -31,7 +31,13 @@ pub fn scatter(shards: [Scattered]) -> List<Piece> {
 // A peep that's said to have this pattern, though its wedge is empty.
 pub fn peep_with(pattern: Pattern, number: Int = 0, repeats: Size = 0) -> Peep {
   scene = scene_of([], mirrors: :twenty_four)
-  Peep { number, viewer: :twins, scene, pattern, receipt: charge(scene.sight(), :green, repeats) }
+  Peep {
+    number,
+    viewer: :twins,
+    scene,
+    pattern,
+    receipt: ticket_before_change(scene.sight(), :green, repeats),
+  }
 }
 
 pub fn asked_for(wanted: Commission) -> Pattern {

@@ -2,7 +2,7 @@
 import ./booth { Booth, Ware }
 import ./glass { Color, Glass, Piece }
 import ./optics { Lamp, Mirrors }
-import ./receipt { charge }
+import ./receipt { ticket_before_change }
 import ./sight { Scene }
 import ./tumble { Tumble }
 
@@ -19,7 +19,7 @@ fn pay_for_thirty(colors: [Color], mirrors: Mirrors, lamp: Lamp) -> Int {
       })
     })
 
-    total += charge(Scene { pieces, mirrors, lamp }.sight(), :green, 0).total
+    total += ticket_before_change(Scene { pieces, mirrors, lamp }.sight(), :green, 0).total
   }
 
   total
