@@ -1,8 +1,13 @@
-.stage { display: grid; justify-items: center; gap: 0.7rem }
+.stage { grid-area: stage; display: grid; justify-items: center; gap: 0.7rem }
 
+/* The barrel shrinks so that the whole stage fits in the window's height. The buttons, the queue and
+   Seen lately take 9.2rem below it, and the rest is a margin. */
 .barrel {
+  --room-above: calc(var(--awning-height) + var(--marquee-height));
+  --room-below: 9.73rem;
+
   position: relative;
-  width: min(100%, max(20rem, 100dvh - 15.8rem), 44rem);
+  width: min(100%, max(20rem, 100dvh - var(--room-above) - var(--room-below)), 44rem);
   aspect-ratio: 1;
   border-radius: 50%;
   background: var(--brass-ring);

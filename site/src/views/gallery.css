@@ -11,13 +11,16 @@ li small { color: var(--faded); font-size: 0.75rem }
 .blank { align-self: start; aspect-ratio: 1; margin-bottom: 2.5rem; border: 1px dashed var(--seam); border-radius: 50% }
 
 .plate { width: min(54rem, 100vw - 1.5rem); max-width: none }
-.spread { display: grid; grid-template-columns: minmax(0, 1fr) 18rem; gap: 1.5rem; align-items: center; outline: none }
+.spread { display: grid; grid-template-columns: minmax(0, 1fr) var(--ticket-width); gap: 1.5rem; align-items: center; outline: none }
 .spread > :global(.picture) { align-self: start; box-shadow: 0 0 0 4px #b9822d }
 
+/* Up to 70rem, style.css puts the counter below the view. From 60rem that makes it so wide that three
+   pictures to a row would be blown up far past the size that they're painted at. */
 @media (60rem < width <= 70rem) {
   ol { grid-template-columns: repeat(5, 1fr) }
 }
 
+/* On a phone, as style.css has it, the ticket goes below the picture. */
 @media (max-width: 44rem) {
   .spread { grid-template-columns: minmax(0, 1fr) }
 }

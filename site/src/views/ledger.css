@@ -7,13 +7,15 @@
 
 /* The columns don't follow their figures, or a peep could wrap a name and move the rows below it. */
 .records :global(table) { table-layout: fixed; min-width: 22.4em; font-size: inherit }
-.records :global(th:nth-child(2)) { width: 3.6em }
-.records :global(th:nth-child(3)) { width: 3.2em }
-.records :global(th:nth-child(4)) { width: 4.3em }
-.records :global(th:nth-child(5)) { width: 5.5em }
-.records :global(:is(th, td):last-child) { width: 2.4rem; padding-inline: 0 }
+.records :global(th:has([data-column="seen"])) { width: 3.6em }
+.records :global(th:has([data-column="mud"])) { width: 3.2em }
+.records :global(th:has([data-column="adds"])) { width: 4.3em }
+.records :global(th:has([data-column="earned"])) { width: 5.5em }
 .records :global(th button) { gap: 0; margin: 0; padding: 0 }
 .records :global(th svg) { width: 0.7rem }
+
+/* The buttons that set a shard aside come last, and their heading has nothing to name it by. */
+.records :global(:is(th, td):last-child) { width: 2.4rem; padding-inline: 0 }
 
 .name { display: inline-flex; align-items: center; gap: 0.3rem; line-height: 1.15; vertical-align: middle; white-space: normal }
 .name :global(svg) { flex: none; width: 1.4rem; height: 1.4rem }
@@ -29,9 +31,10 @@ li { display: grid; grid-template-columns: 1fr auto auto; align-items: center; g
 
 /* A phone has no room for the "Seen" column. */
 @media (max-width: 27rem) {
-  .records :global(:is(th, td):nth-child(2)) { display: none }
+  .records :global(:is(th:has([data-column="seen"]), td.seen)) { display: none }
 }
 
+/* On the smallest, the table would be wider than the counter unless its text shrank. */
 @media (max-width: 22rem) {
   .records { font-size: 0.75rem }
 }

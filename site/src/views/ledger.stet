@@ -1,6 +1,7 @@
 // The record of each shard's contribution, and the drawer for those that have been pruned.
 import fields
 import icons { Icon }
+import markup
 import extra/data_table { actions_column, column }
 import ../game
 import ../money { money, signed_tenths }
@@ -51,10 +52,10 @@ pub view Ledger(on.point: Int?) {
 
   live columns = [
     column("name", "Shard"),
-    column("seen", "Seen"),
+    column("seen", "Seen", cell_class: "seen"),
     column("mud", "Mud"),
     column("adds", "Adds"),
-    column("earned", "Earned"),
+    column("earned", "Earned", cell_class: "earned"),
     actions_column("Set aside", width: 48),
   ]
   live table = data_table.table(@ranked, entry => "{entry.id}", @columns)
@@ -67,6 +68,15 @@ pub view Ledger(on.point: Int?) {
 
   <div class="ledger" tabindex="-1">
     <data_table.Table table={@table} label="Shards in the chamber" cards={false} class="records">
+      // A column's `cell_class` doesn't reach its heading, so ledger.css goes by this name.
+      view header(index, heading) {
+        <data_table.Header
+          table={@table}
+          index={index}
+          column={heading}
+          data-column={markup.attribute_text(heading.field)}
+        />
+      }
       view row(index, row) {
         <data_table.TableRow
           table={@table}

@@ -47,7 +47,7 @@ test "the ledger sorts by what a shard adds" {
 
 test "a sorted ledger shows a peep's figures in the old order, until it's sorted again" {
   tab = open_booth(booth_of([gem(1, :ruby, 0.0, 760.0), gem(2, :green, 0.0, 330.0)]))
-  earned = css("tbody tr > :nth-child(5)")
+  earned = css("td.earned")
   for button in ["Shards", role(:button, "Earned"), "Nudge"] { tab.click(button) }
   wait(2s)
   figures = saved_booth(tab).shards.map(shard => money(shard.record.earned))
@@ -60,7 +60,7 @@ test "a sorted ledger shows a peep's figures in the old order, until it's sorted
 
 test "a sorted ledger catches up when a shard leaves or enters the chamber" {
   tab = open_booth(three_gems([:ruby, :green, :rose], lamp: :arc))
-  (names, earned) = (css("tbody .name"), css("tbody tr > :nth-child(5)"))
+  (names, earned) = (css("tbody .name"), css("td.earned"))
   for button in ["Shards", role(:button, "Earned")] { tab.click(button) }
   turn(tab)
   expect tab.texts(css(".total")) == ["Paid $1.64"]

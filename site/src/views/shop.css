@@ -61,6 +61,8 @@ button.tile:enabled:hover { background: #43304f }
 .sundry .tile { display: flex; align-items: center; gap: 0.5rem; padding-inline: 0.6rem; font-size: 0.8rem }
 .sundry .price { margin-inline-start: auto }
 
+/* The counter is narrow on a small phone, and again just above 44rem, where style.css has it share
+   the window with the ticket. There these shelves take two rows, so that no price is cut off. */
 @media (max-width: 30rem), (44rem < width <= 48rem) {
   .mirrors, .lamps { grid-template-columns: repeat(3, 1fr) }
 }

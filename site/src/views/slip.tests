@@ -20,7 +20,7 @@ test "a fee is paid on its own slip, counts only in the purse, and stays until t
     tab.click("Album")
     expect tab.texts(css(".gallery li b")) == ["13¢"]
     tab.click("Shards")
-    earned = tab.texts(css("tbody tr > :nth-child(5)"))
+    earned = tab.texts(css("td.earned"))
     expect earned.filter_map(text => text.replace("¢", "").to_int()).sum() == 12
     expect tab.count(css("[aria-label=Pinned]")) == 3
     tab.reload()

@@ -173,7 +173,7 @@ test "the change counts in the purse and the album, but not in the fee or the le
   tab.click("Album")
   expect tab.texts(css(".gallery li b")) == ["15¢"]
   tab.click("Shards")
-  expect tab.texts(css("tbody tr > :nth-child(5)")).sum(cents_in) == 12
+  expect tab.texts(css("td.earned")).sum(cents_in) == 12
 }
 
 test "the jar rounds up a repeat, whether or not its viewer tips" {
