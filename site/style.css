@@ -152,7 +152,7 @@ main > .alert { grid-area: stage; z-index: 1; justify-self: center; margin: 0 }
   .marquee h1 { font-size: min(2.1rem, 4.2vw) }
 }
 
-/* On a phone everything is in one column. gallery.css and shop.css repeat this width. */
+/* On a phone everything is in one column. plate.css and shop.css repeat this width. */
 @media (max-width: 44rem) {
   :root { --page-padding: 0.7rem }
   .booth > main { grid-template: "stage" "chamber" "takings" "counter" / minmax(0, 1fr) }

@@ -12,6 +12,7 @@ import ./game
 import ./keys { Shortcut }
 import ./money { money }
 import ./presses
+import ./rules/album { Peep }
 import ./rules/booth { Booth }
 import ./trade
 import ./tube
@@ -21,6 +22,7 @@ import ./views/eyepiece { Eyepiece }
 import ./views/gallery { Gallery }
 import ./views/help { Help }
 import ./views/ledger { Ledger }
+import ./views/plate { Plate }
 import ./views/renown { PrizeGiving, Renown }
 import ./views/shop { Shop }
 import ./views/slip { Slip }
@@ -148,15 +150,7 @@ view Page() {
         >
           view label(tab) { {tab.label} }
         </tabs.Tabs>
-        // Starting over closes a page of the old booth's album that another tab has open.
-        <tabs.Panel id="counter" key={game.booth_number}>
-          match @counter {
-            :shop => <Shop/>
-            :shards => <Ledger on.point={@marked = value}/>
-            :commissions => <Commissions orders={game.booth.orders} resting={game.booth.scene()}/>
-            :album => <Gallery album={game.booth.album}/>
-          }
-        </tabs.Panel>
+        <tabs.Panel id="counter" key={game.booth_number}><OpenPart/></tabs.Panel>
       </div>
     </main>
     if fanfare.prizewinner is some(winner) {
@@ -167,4 +161,22 @@ view Page() {
     <toasts.ToastList/>
     <tooltips.Tooltips/>
   </div>
+}
+
+// The part of the counter that's open. It starts afresh with each booth, which closes an old peep.
+view OpenPart() {
+  // This is a copy, so that a peep stays open even if a better one takes its page in the album.
+  var opened: Peep? = none
+
+  match @counter {
+    :shop => <Shop/>
+    :shards => <Ledger on.point={@marked = value}/>
+    :commissions => <Commissions
+      orders={game.booth.orders}
+      resting={game.booth.scene()}
+      on.open={@opened = value}
+    />
+    :album => <Gallery album={game.booth.album} on.open={@opened = value}/>
+  }
+  if @opened is some(peep) { <Plate peep={peep} on.close={@opened = none}/> }
 }

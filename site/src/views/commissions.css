@@ -16,6 +16,5 @@ ul .met { color: var(--cream) }
 .met .tick { border-color: var(--brass); background: var(--brass); color: var(--night) }
 
 .filled { grid-template-columns: repeat(auto-fill, minmax(5.4rem, 1fr)); gap: 0.7rem }
-.filled button { display: grid; justify-items: center; gap: 0; width: 100%; padding: 0; font-size: 0.8rem; line-height: 1.25 }
-.filled :global(.picture) { margin-bottom: 0.35rem; box-shadow: 0 0 0 2px #8a5a1c }
+.filled :global(.thumbnail) { font-size: 0.8rem }
 .complete { padding-block: 0.6rem; font: italic 1.15rem var(--font-heading); text-align: center }

@@ -6,12 +6,10 @@ import ../rules/commission { Commission, OrderBook, is_met }
 import ../rules/glass { Color }
 import ../rules/pattern { Pattern, pattern_of }
 import ../rules/sight { Ring, Scene }
-import ./gallery { Plate }
-import ./picture { Picture }
+import ./plate { Thumbnail }
 import ./swatches { CommissionBadge }
 
-pub view Commissions(orders: OrderBook, resting: Scene) {
-  var opened: Peep? = none
+pub view Commissions(orders: OrderBook, resting: Scene, on.open: Peep) {
   live pattern = pattern_of(resting.sight())
 
   <div class="commissions">
@@ -33,20 +31,18 @@ pub view Commissions(orders: OrderBook, resting: Scene) {
       for entry in orders.filled {
         patron = entry.commission.patron
         <li>
-          <button
-            class="plain"
-            aria-label="Open the {patron} commission, which paid {money(entry.commission.fee)}"
-            on.click={@opened = entry.peep}
+          <Thumbnail
+            peep={entry.peep}
+            label="Open the {patron} commission, which paid {money(entry.commission.fee)}"
+            on.open={on.open(entry.peep)}
           >
-            <Picture scene={entry.peep.scene} size={120} label="Peep {entry.peep.number}"/>
             <span>{patron}</span>
             <b>{money(entry.commission.fee)}</b>
-          </button>
+          </Thumbnail>
         </li>
       }
     </ol>
   </div>
-  if @opened is some(peep) { <Plate peep={peep} on.close={@opened = none}/> }
 }
 
 view Offer(wanted: Commission, shown: Pattern) {

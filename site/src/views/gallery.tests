@@ -1,3 +1,4 @@
+import json
 import test_tabs { BrowserTab, css, role, wait }
 import ../booths { grown_booth }
 import ../helpers { expect_no_save, open_booth, turn }
@@ -42,6 +43,13 @@ test "an album's page shows its view and ticket as they were, whatever the chamb
   expect tab.color_at(picture, radius * 1.76, radius).r > 150
   tab.press("escape")
   expect tab.count(css("dialog")) == 0
+}
+
+test "an open page stays open when its peep leaves the album" {
+  tab = open_old_ruby()
+  tab.store(:local, "booth", json.encode(grown_booth([:ruby], :six, :candle, 0)))
+  expect tab.count(css(".gallery li button")) == 0
+  expect tab.texts(css("dialog .total")) == ["Paid 54¢"]
 }
 
 test "a print is saved as a PNG" {
