@@ -48,7 +48,7 @@ pub view Ledger(on.point: Int?) {
 
   // The table sorts these, and each row shows its shard's latest figures. A peep doesn't change
   // them, or it would shuffle the rows, and their buttons, under the player's finger.
-  var ranked = @entries
+  var held_entries = @entries
 
   live columns = [
     column("name", "Shard"),
@@ -58,12 +58,12 @@ pub view Ledger(on.point: Int?) {
     column("earned", "Earned", cell_class: "earned"),
     actions_column("Set aside", width: 48),
   ]
-  live table = data_table.table(@ranked, entry => "{entry.id}", @columns)
+  live table = data_table.table(@held_entries, entry => "{entry.id}", @columns)
 
-  task rank {
+  task catch_up {
     restart on @ids, @table.sorts
 
-    @ranked = @entries
+    @held_entries = @entries
   }
 
   <div class="ledger" tabindex="-1">
@@ -87,8 +87,8 @@ pub view Ledger(on.point: Int?) {
           on.focusin={on.point(row.record.id)}
           on.focusout={on.point(none)}
         >
-          view cell(ranked, field) {
-            latest = @entries.first_where(entry => entry.id == ranked.id) else return
+          view cell(held, field) {
+            latest = @entries.first_where(entry => entry.id == held.id) else return
             <Cell entry={latest} field={field}/>
           }
         </data_table.TableRow>

@@ -25,34 +25,28 @@ pub view Shop() {
         for lamp in Lamp.all { <LampTile lamp={lamp}/> }
       </div>
     </section>
-    if game.booth.has_use_for(:jar) {
-      <div class="shelf sundry">
-        <ForSale ware={:jar} name="a tip jar">
-          <Icon name={icons.coins}/>
-          <b>"Tip jar"</b>
-          <small>"Viewers round up to the next 5¢"</small>
-        </ForSale>
-      </div>
-    }
+    <Sundry ware={:jar} name="a tip jar" title="Tip jar" pitch="Viewers round up to the next 5¢">
+      <Icon name={icons.coins}/>
+    </Sundry>
     // Each pin has a button of its own, so that a double click doesn't buy both.
-    for pin in Pin.all.filter(pin => game.booth.has_use_for(:pin(pin))) {
-      <div class="shelf sundry">
-        <ForSale ware={:pin(pin)} name="a {pin.name} pin">
-          <Icon name={icons.pin}/>
-          <b>"A {pin.name} pin"</b>
-          <small>"Holds another shard still"</small>
-        </ForSale>
-      </div>
+    for pin in Pin.all {
+      <Sundry
+        ware={:pin(pin)}
+        name="a {pin.name} pin"
+        title="A {pin.name} pin"
+        pitch="Holds another shard still"
+      >
+        <Icon name={icons.pin}/>
+      </Sundry>
     }
-    if game.booth.has_use_for(:clockwork) {
-      <div class="shelf sundry">
-        <ForSale ware={:clockwork} name="a clockwork crank">
-          <Icon name={icons.cog}/>
-          <b>"Clockwork crank"</b>
-          <small>"Turns the tube for you"</small>
-        </ForSale>
-      </div>
-    }
+    <Sundry
+      ware={:clockwork}
+      name="a clockwork crank"
+      title="Clockwork crank"
+      pitch="Turns the tube for you"
+    >
+      <Icon name={icons.cog}/>
+    </Sundry>
   </div>
 }
 
@@ -142,6 +136,20 @@ view LampFace(lamp: Lamp) {
   <b>{lamp.label}</b>
   <small>"Depth {lamp.strength}"</small>
   <small>"+{lamp.bonus_percent}%"</small>
+}
+
+// A small fitting, which is on its shelf only while the booth has a use for it. `children` is its
+// icon.
+view Sundry(ware: Ware, name: Str, title: Str, pitch: Str, children: view()) {
+  if game.booth.has_use_for(ware) {
+    <div class="shelf sundry">
+      <ForSale ware={ware} name={name}>
+        children()
+        <b>{title}</b>
+        <small>{pitch}</small>
+      </ForSale>
+    </div>
+  }
 }
 
 // A bar along the foot of the tile fills as the purse nears the price.

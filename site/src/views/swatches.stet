@@ -8,7 +8,7 @@ import ../rules/point { Point }
 
 pub view Swatch(color: Color) {
   <svg class="swatch" viewBox="-10 -10 20 20" aria-hidden="true">
-    <Disc radius={10} color={color}/>
+    <Disc radius={10} shade={shade_of(color)}/>
   </svg>
 }
 
@@ -16,9 +16,7 @@ pub view Swatch(color: Color) {
 pub view PatternBadge(pattern: Pattern) {
   <svg viewBox="-10 -10 20 20" role="img" aria-label={spell_out(pattern)}>
     <title>{spell_out(pattern)}</title>
-    <Disc radius={10} color={pattern.rim}/>
-    <Disc radius={7} color={pattern.middle}/>
-    <Disc radius={4} color={pattern.heart}/>
+    <Rings heart={pattern.heart} middle={pattern.middle} rim={pattern.rim} blank={unlit}/>
   </svg>
 }
 
@@ -30,18 +28,21 @@ fn spell_out(pattern: Pattern) -> Text {
 // A ring that may be any color is gray. The words beside the badge say all that it does.
 pub view CommissionBadge(wanted: Commission) {
   <svg viewBox="-10 -10 20 20" aria-hidden="true">
-    <Disc radius={10} color={wanted.rim} blank={gray}/>
-    <Disc radius={7} color={wanted.middle} blank={gray}/>
-    <Disc radius={4} color={wanted.heart} blank={gray}/>
+    <Rings heart={wanted.heart} middle={wanted.middle} rim={wanted.rim} blank={gray}/>
   </svg>
 }
 
 const gray = Shade { hue: 0.0, saturation: 0.0, lightness: 42.0 }
 const unlit = Shade { hue: 285.0, saturation: 30.0, lightness: 9.0 }
 
-view Disc(radius: Int, color: Color?, blank: Shade = unlit) {
-  shade = color.map(shade_of) else blank
+// `blank` is the shade of a ring that has no color.
+view Rings(heart: Color?, middle: Color?, rim: Color?, blank: Shade) {
+  <Disc radius={10} shade={rim.map(shade_of) else blank}/>
+  <Disc radius={7} shade={middle.map(shade_of) else blank}/>
+  <Disc radius={4} shade={heart.map(shade_of) else blank}/>
+}
 
+view Disc(radius: Int, shade: Shade) {
   <circle r={radius} fill="hsl({shade.hue} {shade.saturation}% {shade.lightness}%)"/>
 }
 
