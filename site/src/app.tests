@@ -1,12 +1,28 @@
 // Tests of the whole page at once. Those of one part are beside it, and layout/ has the
 // measurements.
 import test_tabs { css, wait }
-import ./helpers { open_booth, purse, saved_booth }
+import ./helpers { middle_of, open_booth, open_save, press_at, purse, saved_booth, turn }
 import ./rules/booth { booth_of, booth_with }
 import ./rules/samples { gem }
 import ./rules/tumble { Tumble }
 
 with test_tabs
+
+test "the example in README.md pays the ticket that it shows" {
+  tab = open_save(none)
+  for button in ["Shards", "Set aside Amber petal no. 2", "Set aside Aqua sliver no. 3"] {
+    tab.click(button)
+  }
+
+  press_at(tab, middle_of(tab, "Pin Green slab no. 1"), :mouse)
+  turn(tab)
+  expect tab.texts(css(".ticket :is(h2, li, .total)")) == [
+    "A turnip farmer", "A penny a peep 1¢", "Clear green 3¢", "Loves green +25% 1¢",
+    "Fresh pattern +25% 1¢", "Paid 6¢",
+  ]
+
+  expect purse(tab) == "6¢"
+}
 
 test "no shopping, pruning or reload makes a repeat fresh, or costs the booth its standing" {
   set_time_limit(2m)
